@@ -1,0 +1,37 @@
+// A UDP counting service. README.md describes its protocol.
+import cli
+import cores
+import net
+import serving
+import tasks
+import server/config
+import ./clients
+import ./counters { Counters }
+import ./stripes { Stripes }
+
+// Counts increments that arrive over UDP.
+data Options is cli.Cli {
+  listen: net.Address,  // where clients send datagrams
+}
+
+// Every core listens at the same port, and the system divides the senders among them.
+fn serve_clients(address: net.Address, core: Int, counters: Counters) {
+  _serving = serving.begin()
+  socket = net.listen_udp(address.host, address.port)
+  if core == 0 {
+    port = net.LocalPort.of_socket(socket) else panic("an open UDP socket has a port")
+    Console.line("counting on {address.line_with_port(port)}")
+  }
+
+  tasks.cancel_when(() => clients.serve(socket, counters), () => { _ = Signal.wait_for_term() })
+}
+
+// The exit code is 2 for a bad option, and 1 for any other failure.
+fn main() {
+  options = cli.read<Options>("counters")
+  counters = Counters.new()
+  core_count = config.core_count(options.listen.port, at_most: stripes.stripe_count)
+  with Stripes = stripes.new() {
+    cores.each(core_count, core => serve_clients(options.listen, core, counters))
+  }
+}

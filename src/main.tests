@@ -1,0 +1,53 @@
+// These tests run the real main on a simulated network and clock.
+import server/scenarios { checkpoint, send_sigterm, udp_connect_to, write_bytes }
+
+with scenarios
+
+const limit = "18446744073709551615"
+
+fn with_server(scenario: fn()) {
+  scenarios.run(main, settings: ["--listen", "127.0.0.1:8090"], scenario)
+}
+
+// Sends a datagram, and returns the reply, which is empty if none came.
+fn send(datagram: Str, client: Str = "client") -> Text {
+  udp_connect_to(client, 8090)
+  write_bytes(client, datagram, 100ms).bytes().utf8_lossy()
+}
+
+test "clients share a total for each name" {
+  with_server(() => {
+    expect send("get r1 views") == "total r1 0\n"
+    expect send("add r2 views 2") == "ok r2 counted\n"
+    expect send("add r3 views 3", client: "other") == "ok r3 counted\n"
+    expect send("add r4 likes 1") == "ok r4 counted\n"
+    expect send("get r5 views") == "total r5 5\n"
+  })
+}
+
+test "a total can reach the 64-bit limit, and can't pass it" {
+  with_server(() => {
+    expect send("add r1 views 1") == "ok r1 counted\n"
+    expect send("add r2 views {limit}") == "refused r2 overflow\n"
+    expect send("add r3 views 18446744073709551614") == "ok r3 counted\n"
+    expect send("add r4 views 1") == "refused r4 overflow\n"
+    expect send("get r5 views") == "total r5 {limit}\n"
+  })
+}
+
+test "a bad request is refused, and any other datagram is ignored" {
+  with_server(() => {
+    expect send("add r1 views many") == "refused r1 malformed\n"
+    expect send("ok r1 counted") == ""
+    expect send("add r2 views 1{" ".repeat(3000)}") == ""
+    expect send("get r3 views") == "total r3 0\n"
+  })
+}
+
+test "SIGTERM stops the server cleanly" {
+  with_server(() => {
+    since = checkpoint()
+    send_sigterm()
+    expect since.exit_codes() == [0] and checkpoint().at - since.at < 1000
+  })
+}

@@ -1,0 +1,18 @@
+// The state that the cores share. It's divided into stripes, each with a lock of its own.
+
+pub const stripe_count = 64
+
+// The first argument of each operation picks the stripe.
+pub locked port Stripes = Stripe { total, try_add }
+
+pub type Stripe { totals: Map<Text, u64> = Map() }
+
+pub fn new() -> List<Stripe> { List.filled_by(stripe_count, _ => Stripe {}) }
+
+fn Stripe.total(self, _stripe: Int, name: Str) -> u64 { @totals.get(name) else 0 }
+
+// Returns false if the total would overflow.
+fn Stripe.try_add(edit self, stripe: Int, name: Str, amount: u64) -> Bool {
+  @totals[name] = @total(stripe, name).checked_add(amount) else return false
+  true
+}
