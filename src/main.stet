@@ -9,9 +9,12 @@ import ./clients
 import ./counters { Counters }
 import ./stripes { Stripes }
 
+type Span = Duration where it > 0s
+
 // Counts increments that arrive over UDP.
 data Options is cli.Cli {
-  listen: net.Address,  // where clients send datagrams
+  listen: net.Address,    // where clients send datagrams
+  id_window: Span = 60s,  // how long a request id is remembered
 }
 
 // Every core listens at the same port, and the system divides the senders among them.
@@ -29,7 +32,7 @@ fn serve_clients(address: net.Address, core: Int, counters: Counters) {
 // The exit code is 2 for a bad option, and 1 for any other failure.
 fn main() {
   options = cli.read<Options>("counters")
-  counters = Counters.new()
+  counters = Counters.new(options.id_window)
   core_count = config.core_count(options.listen.port, at_most: stripes.stripe_count)
   with Stripes = stripes.new() {
     cores.each(core_count, core => serve_clients(options.listen, core, counters))

@@ -1,5 +1,5 @@
 // These tests run the real main on a simulated network and clock.
-import server/scenarios { checkpoint, send_sigterm, udp_connect_to, write_bytes }
+import server/scenarios { checkpoint, send_sigterm, udp_connect_to, wait, write_bytes }
 
 with scenarios
 
@@ -32,6 +32,38 @@ test "a total can reach the 64-bit limit, and can't pass it" {
     expect send("add r3 views 18446744073709551614") == "ok r3 counted\n"
     expect send("add r4 views 1") == "refused r4 overflow\n"
     expect send("get r5 views") == "total r5 {limit}\n"
+  })
+}
+
+test "an increment that's sent again within its window is counted once" {
+  with_server(() => {
+    expect send("add r1 views 2") == "ok r1 counted\n"
+    expect send("add r1 views 2") == "ok r1 duplicate\n"
+    wait(59s)
+    expect send("add r1 views 2", client: "new port") == "ok r1 duplicate\n"
+    expect send("get r2 views") == "total r2 2\n"
+
+    wait(1s)
+    expect send("add r1 views 2") == "ok r1 counted\n"
+    expect send("get r3 views") == "total r3 4\n"
+  })
+}
+
+test "an id that comes back with another name or amount is refused" {
+  with_server(() => {
+    expect send("add r1 views 2") == "ok r1 counted\n"
+    expect send("add r1 views 3") == "refused r1 id_reused\n"
+    expect send("add r1 likes 2") == "refused r1 id_reused\n"
+    expect send("get r2 views") == "total r2 2\n"
+    expect send("get r3 likes") == "total r3 0\n"
+  })
+}
+
+test "a resend at the limit gets the same verdict as the first time" {
+  with_server(() => {
+    expect send("add r1 views {limit}") == "ok r1 counted\n"
+    expect send("add r1 views {limit}") == "ok r1 duplicate\n"
+    for _ in 0..2 { expect send("add r2 views 1") == "refused r2 overflow\n" }
   })
 }
 

@@ -6,8 +6,8 @@ pub const max_datagram_size = 2048
 
 pub data Increment { id: Str, name: Str, amount: u64 }
 pub type Request = add(Increment) | get(id: Str, name: Str) | malformed(id: Str)
-pub type Refusal = malformed | overflow
-pub type Outcome = counted | refused(Refusal)
+pub type Refusal = malformed | overflow | id_reused
+pub type Outcome = counted | duplicate | refused(Refusal)
 
 // Names and ids reach operators' terminals, so they can't hold control characters.
 fn parse_word(word: [u8], max_size: Int) -> Str? {
@@ -44,6 +44,7 @@ pub fn parse_request(datagram: [u8]) -> Request? {
 pub fn outcome_reply(id: Str, outcome: Outcome) -> Text {
   match outcome {
     :counted => "ok {id} counted\n"
+    :duplicate => "ok {id} duplicate\n"
     :refused(reason) => "refused {id} {reason.name}\n"
   }
 }

@@ -1,0 +1,52 @@
+// Remembers the increments that were counted, so that one that's sent again isn't counted again.
+import ./protocol { Increment, Outcome }
+
+pub data Receipt { name: Text, amount: u64, expires: MonotonicTime }
+
+pub type Receipts {
+  pub readonly by_id: Map<Text, Receipt> = Map(),
+  oldest_first: Deque<Text> = Deque(),
+}
+
+pub fn Receipts.new() -> Receipts { Receipts {} }
+
+// Returns the answer to an increment whose id has been seen, or none if the id is new.
+pub fn Receipts.recall(self, increment: Increment) -> Outcome? {
+  claim match @by_id.get(increment.id) {
+    none => result is none
+    some(first) if first.name == increment.name and first.amount == increment.amount => {
+      result == :duplicate
+    }
+    some(_) => result == :refused(:id_reused)
+  }
+
+  receipt = try @by_id.get(increment.id)
+
+  // To acknowledge a different increment would promise a total that doesn't include it.
+  if receipt.name != increment.name or receipt.amount != increment.amount {
+    return :refused(:id_reused)
+  }
+
+  :duplicate
+}
+
+pub fn Receipts.remember(edit self, increment: Increment, expires: MonotonicTime) {
+  require not @by_id.has(increment.id)
+  claim @recall(increment) == :duplicate and @by_id[increment.id].expires == expires
+  claim every id, receipt in old @by_id { @by_id.get(id) == receipt }
+
+  @by_id[increment.id] = Receipt { name: increment.name, amount: increment.amount, expires }
+  @oldest_first.push_back(increment.id)
+}
+
+pub fn Receipts.forget_expired(edit self, now: MonotonicTime) {
+  // No id is forgotten within its window.
+  claim every id, receipt in old @by_id { receipt.expires <= now or @by_id.get(id) == receipt }
+
+  while @oldest_first.first() is some(id) {
+    receipt = @by_id.get(id) else panic("each id in the queue has a receipt")
+    if receipt.expires > now { break }
+    @by_id.swap_remove(id)
+    @oldest_first.pop_front()
+  }
+}
