@@ -5,16 +5,16 @@ import tasks
 import ./counters { Counters }
 import ./protocol { Request }
 
-fn answer(counters: Counters, request: Request) -> Text {
+fn answer(counters: Counters, core: Size, request: Request) -> Text {
   match request {
-    :add(increment) => protocol.outcome_reply(increment.id, counters.add(increment))
-    :get(id, name) => protocol.total_reply(id, counters.total(name))
+    :add(increment) => protocol.outcome_reply(increment.id, counters.add(increment, core))
+    :get(id, name) => protocol.total_reply(id, counters.read(name))
     :malformed(id) => protocol.outcome_reply(id, :refused(:malformed))
   }
 }
 
 // Returns once it's canceled.
-pub fn serve(socket: net.Socket, counters: Counters) {
+pub fn serve(socket: net.Socket, counters: Counters, core: Size) {
   var datagram = List<u8>()
   while not tasks.is_canceled() {
     datagram.clear()
@@ -23,7 +23,7 @@ pub fn serve(socket: net.Socket, counters: Counters) {
         request = protocol.parse_request(datagram) else continue
 
         // A reply that can't be sent is like one that's lost: the client asks again.
-        _ = Udp.reply(socket, sender, answer(counters, request))
+        _ = Udp.reply(socket, sender, answer(counters, core, request))
       }
       :refused | :timed_out | :canceled => {}
       :closed | :malformed => fail error.unavailable("the UDP socket failed")

@@ -1,28 +1,97 @@
-// What can be done to a counter, from any core.
+// What can be done to a counter, from any core. Each operation takes effect in one `atomic` block.
+//
+// A name hashes to its home stripe, and the counter's shards are in that stripe and those after it.
+// The stripes that it would fill at the ceiling are its row, so a block that holds the row has the
+// whole counter to itself. A request id hashes to the stripe that remembers it.
 import cores
-import ./protocol { Increment, Outcome }
-import ./stripes { Stripes }
+import ./protocol { Increment, Outcome, Reading }
+import ./shards { Counter, Shard, ShardCount }
+import ./stripes { Route, Stripes, stripe_count }
 
 // Knows which stripes to use. The counters themselves are behind the Stripes port.
-pub type Counters { hasher: cores.Stripes, id_window: Duration }
+pub type Counters { hasher: cores.Stripes, pub readonly ceiling: ShardCount, id_window: Duration }
 
-pub fn Counters.new(id_window: Duration) -> Counters {
-  Counters { hasher: cores.Stripes.new(stripes.stripe_count), id_window }
+pub fn Counters.new(ceiling: ShardCount, id_window: Duration) -> Counters {
+  Counters { hasher: cores.Stripes.new(stripe_count), ceiling, id_window }
 }
 
-// The id is looked up and remembered in the same step as the amount is added, since two copies of a
-// datagram can reach two cores at once.
-pub fn Counters.add(self, increment: Increment) -> Outcome {
+fn Counters.stripe_of_shard(self, name: Str, index: Int) -> Int {
+  (@hasher.stripe_of(name) + index) % stripe_count
+}
+
+fn Counters.row(self, name: Str) -> List<Int> {
+  home = @hasher.stripe_of(name)
+  List.filled_by(@ceiling, index => (home + index) % stripe_count)
+}
+
+// The caller has to hold the row, here and in `scatter`.
+fn Counters.gather(self, row: [Int], name: Str) -> Counter {
+  var found = List<Shard>()
+  for stripe in row {
+    if Stripes.shard(stripe, name) is some(shard) { found.push(shard) }
+  }
+
+  if found.is_empty() { Counter.new(@ceiling) } else { Counter.of(found, @ceiling) }
+}
+
+fn scatter(row: [Int], name: Str, counter: Counter) {
+  for index, stripe in row { Stripes.set_shard(stripe, name, counter.shards.get(index)) }
+}
+
+// The id is looked up and remembered in the same block as the amount is added, since two copies of
+// a datagram can reach two cores at once.
+pub fn Counters.add(self, increment: Increment, core: Size) -> Outcome {
   now = Clock.monotonic()
+  @add_to_shard(increment, core, now) else @add_to_counter(increment, now)
+}
+
+// The usual way, which locks only this core's shard and the id. Returns none, having counted
+// nothing, if the name is new, the shard lacks room, or a merge has just removed it.
+fn Counters.add_to_shard(self, increment: Increment, core: Size, now: MonotonicTime) -> Outcome? {
   id_stripe = @hasher.stripe_of(increment.id)
-  home = @hasher.stripe_of(increment.name)
-  atomic Stripes[id_stripe, home] {
+  route = Stripes.route(id_stripe, increment.name)
+  shard_stripe = @stripe_of_shard(increment.name, core % route.shard_count)
+  atomic Stripes[id_stripe, shard_stripe] {
     if Stripes.recall(id_stripe, increment, now) is some(outcome) { return outcome }
-    if not Stripes.try_add(home, increment.name, increment.amount) { return :refused(:overflow) }
+    if not Stripes.try_add(shard_stripe, increment.name, increment.amount) { return none }
     Stripes.remember(id_stripe, increment, now + @id_window)
   }
 
   :counted
 }
 
-pub fn Counters.total(self, name: Str) -> u64 { Stripes.total(@hasher.stripe_of(name), name) }
+fn Counters.add_to_counter(self, increment: Increment, now: MonotonicTime) -> Outcome {
+  id_stripe = @hasher.stripe_of(increment.id)
+  row = @row(increment.name)
+  atomic Stripes[id_stripe, ..row] {
+    if Stripes.recall(id_stripe, increment, now) is some(outcome) { return outcome }
+    var counter = @gather(row, increment.name)
+    if not counter.try_add(increment.amount) { return :refused(:overflow) }
+    scatter(row, increment.name, counter)
+    Stripes.remember(id_stripe, increment, now + @id_window)
+  }
+
+  :counted
+}
+
+pub fn Counters.read(self, name: Str) -> Reading {
+  row = @row(name)
+  counter = atomic Stripes[..row] { @gather(row, name) }
+  Reading { total: counter.total(), shard_count: counter.shards.size }
+}
+
+// Moves the values and reroutes the increments as one step. Returns false if the counter can't have
+// that many shards.
+pub fn Counters.resize(self, name: Str, count: Int) -> Bool {
+  row = @row(name)
+  atomic Stripes {
+    var counter = @gather(row, name)
+    if not counter.try_resize(count) { return false }
+    scatter(row, name, counter)
+    for stripe in 0..stripe_count {
+      Stripes.set_route(stripe, name, Route { shard_count: counter.shards.size })
+    }
+  }
+
+  true
+}

@@ -17,11 +17,11 @@ fn send(datagram: Str, client: Str = "client") -> Text {
 
 test "clients share a total for each name" {
   with_server(() => {
-    expect send("get r1 views") == "total r1 0\n"
+    expect send("get r1 views") == "total r1 0 whole 1\n"
     expect send("add r2 views 2") == "ok r2 counted\n"
     expect send("add r3 views 3", client: "other") == "ok r3 counted\n"
     expect send("add r4 likes 1") == "ok r4 counted\n"
-    expect send("get r5 views") == "total r5 5\n"
+    expect send("get r5 views") == "total r5 5 whole 1\n"
   })
 }
 
@@ -31,7 +31,7 @@ test "a total can reach the 64-bit limit, and can't pass it" {
     expect send("add r2 views {limit}") == "refused r2 overflow\n"
     expect send("add r3 views 18446744073709551614") == "ok r3 counted\n"
     expect send("add r4 views 1") == "refused r4 overflow\n"
-    expect send("get r5 views") == "total r5 {limit}\n"
+    expect send("get r5 views") == "total r5 {limit} whole 1\n"
   })
 }
 
@@ -41,11 +41,11 @@ test "an increment that's sent again within its window is counted once" {
     expect send("add r1 views 2") == "ok r1 duplicate\n"
     wait(59s)
     expect send("add r1 views 2", client: "new port") == "ok r1 duplicate\n"
-    expect send("get r2 views") == "total r2 2\n"
+    expect send("get r2 views") == "total r2 2 whole 1\n"
 
     wait(1s)
     expect send("add r1 views 2") == "ok r1 counted\n"
-    expect send("get r3 views") == "total r3 4\n"
+    expect send("get r3 views") == "total r3 4 whole 1\n"
   })
 }
 
@@ -54,8 +54,8 @@ test "an id that comes back with another name or amount is refused" {
     expect send("add r1 views 2") == "ok r1 counted\n"
     expect send("add r1 views 3") == "refused r1 id_reused\n"
     expect send("add r1 likes 2") == "refused r1 id_reused\n"
-    expect send("get r2 views") == "total r2 2\n"
-    expect send("get r3 likes") == "total r3 0\n"
+    expect send("get r2 views") == "total r2 2 whole 1\n"
+    expect send("get r3 likes") == "total r3 0 whole 1\n"
   })
 }
 
@@ -72,7 +72,7 @@ test "a bad request is refused, and any other datagram is ignored" {
     expect send("add r1 views many") == "refused r1 malformed\n"
     expect send("ok r1 counted") == ""
     expect send("add r2 views 1{" ".repeat(3000)}") == ""
-    expect send("get r3 views") == "total r3 0\n"
+    expect send("get r3 views") == "total r3 0 whole 1\n"
   })
 }
 

@@ -8,6 +8,7 @@ pub data Increment { id: Str, name: Str, amount: u64 }
 pub type Request = add(Increment) | get(id: Str, name: Str) | malformed(id: Str)
 pub type Refusal = malformed | overflow | id_reused
 pub type Outcome = counted | duplicate | refused(Refusal)
+pub data Reading { total: u64, shard_count: Int }
 
 // Names and ids reach operators' terminals, so they can't hold control characters.
 fn parse_word(word: [u8], max_size: Int) -> Str? {
@@ -49,4 +50,7 @@ pub fn outcome_reply(id: Str, outcome: Outcome) -> Text {
   }
 }
 
-pub fn total_reply(id: Str, total: u64) -> Text { "total {id} {total}\n" }
+pub fn total_reply(id: Str, reading: Reading) -> Text {
+  state = if reading.shard_count > 1 { "split" } else { "whole" }
+  "total {id} {reading.total} {state} {reading.shard_count}\n"
+}

@@ -32,11 +32,14 @@ test "a datagram with no command or no id is ignored" {
   expect parse_request(each("", "add", "hello there", "ADD r1 views 1", "get \0 views")) is none
 }
 
-test "no reply can be taken for a request" (outcome: Outcome, total: u64) {
+test "no reply can be taken for a request" (outcome: Outcome, reading: Reading) {
   expect parse_request(outcome_reply("add", outcome)) is none
-  expect parse_request(total_reply("get", total)) is none
+  expect parse_request(total_reply("get", reading)) is none
 }
 
 test "any bytes can be parsed" (operands: List<u8>) {
   _ = parse_request(concat([each("", "add ", "get r1 "), operands]))
 }
+
+expect total_reply("r1", Reading { total: 7, shard_count: 1 }) == "total r1 7 whole 1\n"
+expect total_reply("r1", Reading { total: 7, shard_count: 2 }) == "total r1 7 split 2\n"

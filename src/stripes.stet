@@ -1,22 +1,44 @@
 // The state that the cores share. It's divided into stripes, each with a lock of its own.
 import ./protocol { Increment, Outcome }
 import ./receipts { Receipts }
+import ./shards { Shard, ShardCount }
 
-pub const stripe_count = 64
+// No two shards of a counter are in the same stripe.
+pub const stripe_count = shards.max_shards
 
 // The first argument of each operation picks the stripe.
-pub locked port Stripes = Stripe { total, try_add, recall, remember }
+pub locked port Stripes = Stripe { shard, set_shard, try_add, route, set_route, recall, remember }
 
-pub type Stripe { totals: Map<Text, u64> = Map(), receipts: Receipts = Receipts.new() }
+// Tells an increment how many shards it has to choose from.
+pub data Route { shard_count: ShardCount = 1 }
+
+pub type Stripe {
+  shards: Map<Text, Shard> = Map(),
+
+  // Every stripe has the same routes, so that no one lock is in the way of a hot counter. The
+  // default route isn't stored.
+  routes: Map<Text, Route> = Map(),
+  receipts: Receipts = Receipts.new(),
+}
 
 pub fn new() -> List<Stripe> { List.filled_by(stripe_count, _ => Stripe {}) }
 
-fn Stripe.total(self, _stripe: Int, name: Str) -> u64 { @totals.get(name) else 0 }
+fn Stripe.shard(self, _stripe: Int, name: Str) -> Shard? { @shards.get(name) }
 
-// Returns false if the total would overflow.
-fn Stripe.try_add(edit self, stripe: Int, name: Str, amount: u64) -> Bool {
-  @totals[name] = @total(stripe, name).checked_add(amount) else return false
-  true
+fn Stripe.set_shard(edit self, _stripe: Int, name: Str, shard: Shard?) {
+  if shard is some(kept) { @shards[name] = kept } else { @shards.swap_remove(name) }
+}
+
+// Returns false if the counter has no shard here, or if that shard lacks room.
+fn Stripe.try_add(edit self, _stripe: Int, name: Str, amount: u64) -> Bool {
+  edit shard = @shards.get(name) else return false
+  shard.try_add(amount)
+}
+
+fn Stripe.route(self, _stripe: Int, name: Str) -> Route { @routes.get(name) else Route {} }
+
+fn Stripe.set_route(edit self, _stripe: Int, name: Str, route: Route) {
+  if route == Route {} { @routes.swap_remove(name) } else { @routes[name] = route }
 }
 
 // Returns the answer to an increment whose id is still within its window, or none for any other.
