@@ -80,18 +80,35 @@ pub fn Counters.read(self, name: Str) -> Reading {
   Reading { total: counter.total(), shard_count: counter.shards.size }
 }
 
-// Moves the values and reroutes the increments as one step. Returns false if the counter can't have
-// that many shards.
-pub fn Counters.resize(self, name: Str, count: Int) -> Bool {
+pub type Cause = rate | pin
+pub type ResizeError = bad_count | pinned
+pub data Change { name: Text, from: Int, to: Int, total: u64, cause: Cause }
+
+pub fn Change.is_split(self) -> Bool { @to > @from }
+
+// The caller has to hold every stripe.
+fn reroute(name: Str, route: Route) {
+  for stripe in 0..stripe_count { Stripes.set_route(stripe, name, route) }
+}
+
+// Moves the values and reroutes the increments as one step. Once a counter is resized by a pin,
+// only another pin can resize it, until it's unpinned.
+pub fn Counters.resize(self, name: Str, count: Int, cause: Cause) -> Change fails ResizeError {
   row = @row(name)
   atomic Stripes {
+    if Stripes.route(0, name).is_pinned and cause is not :pin { fail :pinned }
     var counter = @gather(row, name)
-    if not counter.try_resize(count) { return false }
+    from = counter.shards.size
+    if not counter.try_resize(count) { fail :bad_count }
     scatter(row, name, counter)
-    for stripe in 0..stripe_count {
-      Stripes.set_route(stripe, name, Route { shard_count: counter.shards.size })
-    }
+    reroute(name, Route { shard_count: counter.shards.size, is_pinned: cause is :pin })
+    Change { name, from, to: counter.shards.size, total: counter.total(), cause }
   }
+}
 
-  true
+// The counter keeps its shards until its rate calls for a change.
+pub fn Counters.unpin(self, name: Str) {
+  atomic Stripes {
+    reroute(name, Route { ..Stripes.route(0, name), is_pinned: false })
+  }
 }

@@ -15,7 +15,7 @@ fn Counters.shard_values(self) -> List<u64> {
 test "each core adds to its own shard of a split counter, and a merge adds them up" {
   counters = new_counters()
   expect counters.add(views("first", 100), core: 3) == :counted
-  expect counters.resize("views", 4)
+  _ = counters.resize("views", 4, :rate)
   for core in 0..5 {
     expect counters.add(views("r{core}", u64(core) + 1), core) == :counted
   }
@@ -23,7 +23,7 @@ test "each core adds to its own shard of a split counter, and a merge adds them 
   expect counters.shard_values() == [106, 2, 3, 4]
   expect counters.read("views") == Reading { total: 115, shard_count: 4 }
 
-  expect counters.resize("views", 1)
+  _ = counters.resize("views", 1, :rate)
   expect counters.add(views("last", 1), core: 3) == :counted
   expect counters.shard_values() == [116]
 }
@@ -32,7 +32,7 @@ test "an id is remembered across a split and a merge" {
   counters = new_counters()
   expect counters.add(views("r1", 5), core: 0) == :counted
   for count in [4, 2, 1] {
-    expect counters.resize("views", count)
+    _ = counters.resize("views", count, :rate)
     expect counters.add(views("r1", 5), core: count - 1) == :duplicate
     expect counters.read("views") == Reading { total: 5, shard_count: count }
   }
@@ -40,7 +40,7 @@ test "an id is remembered across a split and a merge" {
 
 test "a shard that lacks room uses the others', up to the limit" {
   counters = new_counters()
-  expect counters.resize("views", 4)
+  _ = counters.resize("views", 4, :rate)
   expect counters.add(views("r1", max_total - 2), core: 1) == :counted
   expect counters.add(views("r2", 3), core: 2) == :refused(:overflow)
   expect counters.add(views("r3", 2), core: 3) == :counted
@@ -50,7 +50,7 @@ test "a shard that lacks room uses the others', up to the limit" {
 
 test "counters whose rows overlap keep their own totals" {
   counters = Counters.new(ceiling: 64, id_window: 1h)
-  for name in ["a", "bb"] { expect counters.resize(name, 64) }
+  for name in ["a", "bb"] { _ = counters.resize(name, 64, :rate) }
   for core in 0..64 {
     for name in ["a", "bb"] {
       increment = Increment { id: "{name}{core}", name, amount: u64(name.size) }
@@ -64,9 +64,15 @@ test "counters whose rows overlap keep their own totals" {
 // There are few ids, so that cores often race with the same one. Two halves overflow.
 type Id = a | b | c | d
 type Count = Int where 0 <= it <= 5
-type Step = add(Id, Amount) | read | resize(Count)
+type Step = add(Id, Amount) | read | resize(Count, Cause) | unpin
 type Steps = List<Step> where it.size <= 5
-type Answer = added(Outcome) | reading(Reading) | resized(Bool)
+
+type Answer =
+  | added(Outcome)
+  | reading(Reading)
+  | resized(from: Int, to: Int)
+  | kept(ResizeError)
+  | unpinned
 
 table Amount | value: u64 {
   one        | 1
@@ -78,12 +84,19 @@ fn Counters.run(self, step: Step, core: Size) -> Answer {
   match step {
     :add(id, amount) => :added(@add(views(id.name, amount.value), core))
     :read => :reading(@read("views"))
-    :resize(count) => :resized(@resize("views", count))
+    :resize(count, cause) => {
+      change = @resize("views", count, cause) catch reason { return :kept(reason) }
+      :resized(change.from, change.to)
+    }
+    :unpin => {
+      @unpin("views")
+      :unpinned
+    }
   }
 }
 
 // One counter as SPEC.md describes it, with no shards to keep.
-data Model { counted: Map<Id, Amount> = Map(), shard_count: Int = 1 }
+data Model { counted: Map<Id, Amount> = Map(), shard_count: Int = 1, is_pinned: Bool = false }
 
 fn Model.run(edit self, step: Step) -> Answer {
   total = @counted.values().sum(amount => i128(amount.value))
@@ -101,9 +114,15 @@ fn Model.run(edit self, step: Step) -> Answer {
       :added(:counted)
     }
     :read => :reading(Reading { total: u64(total), shard_count: @shard_count })
-    :resize(count) => {
-      if 1 <= count <= 4 { @shard_count = count }
-      :resized(1 <= count <= 4)
+    :resize(count, cause) => {
+      if @is_pinned and cause is :rate { return :kept(:pinned) }
+      if count < 1 or count > 4 { return :kept(:bad_count) }
+      if cause is :pin { @is_pinned = true }
+      :resized(replace(edit @shard_count, count), count)
+    }
+    :unpin => {
+      @is_pinned = false
+      :unpinned
     }
   }
 }
@@ -136,9 +155,16 @@ test "any steps on three cores fit some sequential order" (
 
 test "resends, reads and resizes that race at the limit fit some sequential order" {
   expect_some_order([
-    [:add(:a, :half), :resize(4), :add(:c, :one), :resize(1), :read],
+    [:add(:a, :half), :resize(4, :rate), :add(:c, :one), :resize(1, :rate), :read],
     [:add(:a, :half), :add(:b, :under_half), :read, :read],
-    [:read, :add(:b, :under_half), :add(:d, :half), :resize(3), :read],
+    [:read, :add(:b, :under_half), :add(:d, :half), :resize(3, :rate), :read],
+  ])
+}
+
+test "a pin that races with a resize by rate is never undone by it" {
+  expect_some_order([
+    [:resize(3, :pin), :read, :unpin, :resize(1, :pin), :read],
+    [:resize(4, :rate), :resize(1, :rate), :resize(2, :rate), :read],
   ])
 }
 
@@ -166,7 +192,7 @@ test "at every step of a split or a merge, the total is what was acknowledged"
     () => {
       _ = simulate(only: [], () => cores.map([0, 1, 2, 3], core => {
         if core == 0 {
-          for count in [4, 2, 3, 1] { expect counters.resize("views", count) }
+          for count in [4, 2, 3, 1] { _ = counters.resize("views", count, :rate) }
           return
         }
 

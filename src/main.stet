@@ -5,16 +5,19 @@ import net
 import serving
 import tasks
 import server/config
+import server/listener
 import ./clients
 import ./counters { Counters }
+import ./operators
 import ./shards { ShardCount }
 import ./stripes { Stripes }
 
 type Span = Duration where it > 0s
 
-// Counts increments that arrive over UDP.
+// Counts increments that arrive over UDP. Set OPERATORS to NAME:TOKEN pairs, with commas between.
 data Options is cli.Cli {
   listen: net.Address,         // where clients send datagrams
+  control: net.Address,        // where operators connect, over TCP
   max_shards: ShardCount = 8,  // the most shards that a counter may have
   id_window: Span = 60s,       // how long a request id is remembered
 }
@@ -34,12 +37,32 @@ fn serve_clients(address: net.Address, core: Size, counters: Counters) {
   )
 }
 
-// The exit code is 2 for a bad option, and 1 for any other failure.
+fn serve_operators(address: net.Address, tokens: config.Tokens, counters: Counters) {
+  has_listened = listener.serve(
+    address.host,
+    address.port,
+    operators.options,
+    port => Console.line("control on {address.line_with_port(port)}"),
+    connection => operators.handle_connection(edit connection, tokens, counters),
+    operators.send_goodbye,
+  )
+  if not has_listened { tasks.quit(1) }
+}
+
+// The exit code is 2 for a bad option or setting, and 1 for any other failure.
 fn main() {
   options = cli.read<Options>("counters")
+  tokens = config.tokens_from_env("OPERATORS")
   counters = Counters.new(options.max_shards, options.id_window)
   core_count = config.core_count(options.listen.port, at_most: stripes.stripe_count)
   with Stripes = stripes.new() {
-    cores.each(core_count, core => serve_clients(options.listen, core, counters))
+    // Operators have a thread of their own, so that they and the clients don't hold each other up.
+    cores.each(core_count + 1, core => {
+      if core < core_count {
+        serve_clients(options.listen, core, counters)
+      } else {
+        serve_operators(options.control, tokens, counters)
+      }
+    })
   }
 }

@@ -1,12 +1,30 @@
 // These tests run the real main on a simulated network and clock.
-import server/scenarios { checkpoint, send_sigterm, udp_connect_to, wait, write_bytes }
+import server/scenarios {
+  checkpoint, close, connect_to, send_sigterm, udp_connect_to, wait, write_bytes,
+}
 
 with scenarios
 
+const token = "0123456789abcdef"
 const limit = "18446744073709551615"
 
 fn with_server(scenario: fn()) {
-  scenarios.run(main, settings: ["--listen", "127.0.0.1:8090"], scenario)
+  settings = ["--listen", "127.0.0.1:8090", "--control", "127.0.0.1:9000", "OPERATORS=ann:{token}"]
+  scenarios.run(main, settings: settings, scenario)
+}
+
+// Sends lines to the control port on a new connection, and returns the replies.
+fn control(lines: Str) -> Text {
+  connect_to("operator", 9000)
+  reply = write_bytes("operator", lines, 100ms).bytes().utf8_lossy()
+  close("operator")
+  reply
+}
+
+// Signs in, and returns the reply to one command.
+fn operate(command: Str) -> Text {
+  replies = control("auth {token}\n{command}\n")
+  replies.strip_prefix("ok\n") else panic("the sign-in failed")
 }
 
 // Sends a datagram, and returns the reply, which is empty if none came.
@@ -73,6 +91,40 @@ test "a bad request is refused, and any other datagram is ignored" {
     expect send("ok r1 counted") == ""
     expect send("add r2 views 1{" ".repeat(3000)}") == ""
     expect send("get r3 views") == "total r3 0 whole 1\n"
+  })
+}
+
+test "a pin splits or merges a counter, and that's logged" {
+  with_server(() => {
+    since = checkpoint()
+    expect send("add r1 views 5") == "ok r1 counted\n"
+    expect operate("pin views 8") == "ok\n"
+    expect send("add r2 views 2") == "ok r2 counted\n"
+    expect send("get r3 views") == "total r3 7 split 8\n"
+    expect operate("pin views 1") == "ok\n"
+    expect send("get r4 views") == "total r4 7 whole 1\n"
+    expect since.was_logged(`split name="views" from=1 to=8 total=5 cause="pin"`)
+    expect since.was_logged(`merge name="views" from=8 to=1 total=7 cause="pin"`)
+    expect since.was_logged(`pin name="views" shards=8 operator="ann"`)
+  })
+}
+
+test "a pin has to be from one to the ceiling" {
+  with_server(() => {
+    for count in [-1, 0, 9, 1000] { expect operate("pin views {count}") == "refused bad_count\n" }
+    expect operate("pin views many\npin views 2") == "refused malformed\n"
+    expect operate("pin {"v".repeat(3000)} 2") == "refused malformed\n"
+    expect send("get r1 views") == "total r1 0 whole 1\n"
+  })
+}
+
+test "only an operator can pin" {
+  with_server(() => {
+    expect control("pin views 2\n") == "refused unauthorized\n"
+    expect control("auth {token}0\npin views 2\n") == "refused unauthorized\n"
+    expect control("auth\npin views 2\n") == "refused unauthorized\n"
+    expect send("pin views 2") == ""
+    expect send("get r1 views") == "total r1 0 whole 1\n"
   })
 }
 

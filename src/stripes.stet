@@ -9,8 +9,8 @@ pub const stripe_count = shards.max_shards
 // The first argument of each operation picks the stripe.
 pub locked port Stripes = Stripe { shard, set_shard, try_add, route, set_route, recall, remember }
 
-// Tells an increment how many shards it has to choose from.
-pub data Route { shard_count: ShardCount = 1 }
+// How many shards a counter's increments have to choose from, and whether an operator fixed that.
+pub data Route { shard_count: ShardCount = 1, is_pinned: Bool = false }
 
 pub type Stripe {
   shards: Map<Text, Shard> = Map(),

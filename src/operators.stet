@@ -1,0 +1,84 @@
+// Talks to an operator, a line at a time. This is on TCP, and apart from the clients' port, so that
+// commands keep their order and nobody can aim a long reply at a forged address.
+import logging
+import net
+import server/auth_throttle
+import server/config
+import server/listener
+import ./counters { Counters }
+import ./journal
+import ./protocol
+
+const max_line_size = protocol.max_datagram_size
+
+pub const options: listener.Options = listener.Options { files_per_connection: 0 }
+
+type Command = pin(name: Text, count: Int) | unpin(name: Text)
+
+fn parse_command(line: [u8]) -> Command? {
+  match line.words().list() {
+    ["pin", name, count] => :pin(try protocol.parse_name(name), try count.to_int())
+    ["unpin", name] => :unpin(try protocol.parse_name(name))
+    else => none
+  }
+}
+
+// Returns the operator's name, if the first line has their token.
+fn sign_in(edit connection: listener.Connection, tokens: config.Tokens) -> Text? {
+  line = connection.read_line(max_line_size).utf8_lossy()
+  outcome: auth_throttle.Outcome<Text> = match line.words().list() {
+    ["auth", token] => auth_throttle.verify_token_text(connection.socket, token, tokens)
+    else => :invalid
+  }
+
+  match outcome {
+    :valid(operator) => {
+      connection.send("ok\n")
+      return operator
+    }
+    :invalid => connection.send("refused unauthorized\n")
+    :try_later => connection.send("refused try_later\n")
+  }
+
+  none
+}
+
+pub fn handle_connection(
+  edit connection: listener.Connection,
+  tokens: config.Tokens,
+  counters: Counters,
+) {
+  operator = sign_in(edit connection, tokens) else return
+  loop {
+    connection.mark_idle()
+    line = connection.read_line(max_line_size)
+
+    // A bad line closes the connection, since the peer may be speaking some other protocol.
+    command = parse_command(line) else return connection.send("refused malformed\n")
+    connection.send(run_command(command, operator, counters))
+  }
+}
+
+fn run_command(command: Command, operator: Str, counters: Counters) -> Text {
+  match command {
+    :pin(name, count) => {
+      change = counters.resize(name, count, :pin) catch reason { return "refused {reason.name}\n" }
+      logging.info("pin", [("name", "{name}"), ("shards", "{count}"), ("operator", "{operator}")])
+      journal.record(change)
+    }
+    :unpin(name) => {
+      counters.unpin(name)
+      logging.info("unpin", [("name", "{name}"), ("operator", "{operator}")])
+    }
+  }
+
+  "ok\n"
+}
+
+pub fn send_goodbye(socket: net.Conn, reason: listener.EndReason) {
+  match reason {
+    :full => _ = Net.write(socket, "refused try_later\n")
+    :too_long => _ = Net.write(socket, "refused malformed\n")
+    :draining | :idle | :stopped(_) | :closed | :aborted => {}
+  }
+}
