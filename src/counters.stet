@@ -1,4 +1,4 @@
-// What can be done to a counter, from any core. Each operation takes effect in one `atomic` block.
+// What can be done to a counter, from any core. Each change or read is one `atomic` block.
 //
 // A name hashes to its home stripe, and the counter's shards are in that stripe and those after it.
 // The stripes that it would fill at the ceiling are its row, so a block that holds the row has the
@@ -54,6 +54,7 @@ fn Counters.add_to_shard(self, increment: Increment, core: Size, now: MonotonicT
   atomic Stripes[id_stripe, shard_stripe] {
     if Stripes.recall(id_stripe, increment, now) is some(outcome) { return outcome }
     if not Stripes.try_add(shard_stripe, increment.name, increment.amount) { return none }
+    Stripes.count_traffic(shard_stripe, increment.name)
     Stripes.remember(id_stripe, increment, now + @id_window)
   }
 
@@ -68,6 +69,7 @@ fn Counters.add_to_counter(self, increment: Increment, now: MonotonicTime) -> Ou
     var counter = @gather(row, increment.name)
     if not counter.try_add(increment.amount) { return :refused(:overflow) }
     scatter(row, increment.name, counter)
+    Stripes.count_traffic(row[0], increment.name)
     Stripes.remember(id_stripe, increment, now + @id_window)
   }
 
@@ -111,4 +113,19 @@ pub fn Counters.unpin(self, name: Str) {
   atomic Stripes {
     reroute(name, Route { ..Stripes.route(0, name), is_pinned: false })
   }
+}
+
+// Returns the routes of the counters that are split or pinned.
+pub fn Counters.routes(self) -> Map<Text, Route> { Stripes.routes(0) }
+
+// Returns how many increments were counted for each name since the last call.
+pub fn Counters.take_traffic(self) -> Map<Text, Int> {
+  var traffic = Map<Text, Int>()
+  for stripe in 0..stripe_count {
+    for name, increments in Stripes.take_traffic(stripe) {
+      traffic.get_or_insert(name, 0) += increments
+    }
+  }
+
+  traffic
 }

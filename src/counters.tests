@@ -28,6 +28,17 @@ test "each core adds to its own shard of a split counter, and a merge adds them 
   expect counters.shard_values() == [116]
 }
 
+test "a counter's traffic is what all its shards counted, without resends or refusals" {
+  counters = new_counters()
+  expect counters.add(views("first", 100), core: 0) == :counted
+  _ = counters.resize("views", 4, :rate)
+  for core in 0..4 { expect counters.add(views("r{core}", 100), core) == :counted }
+  expect counters.add(views("r0", 100), core: 1) == :duplicate
+  expect counters.add(views("huge", max_total), core: 1) == :refused(:overflow)
+  expect counters.take_traffic() == Map.of_pairs([("views", 5)])
+  expect counters.take_traffic().is_empty()
+}
+
 test "an id is remembered across a split and a merge" {
   counters = new_counters()
   expect counters.add(views("r1", 5), core: 0) == :counted

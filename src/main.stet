@@ -9,6 +9,8 @@ import server/listener
 import ./clients
 import ./counters { Counters }
 import ./operators
+import ./policy { Policy, SplitRate }
+import ./rebalancer
 import ./shards { ShardCount }
 import ./stripes { Stripes }
 
@@ -16,10 +18,12 @@ type Span = Duration where it > 0s
 
 // Counts increments that arrive over UDP. Set OPERATORS to NAME:TOKEN pairs, with commas between.
 data Options is cli.Cli {
-  listen: net.Address,         // where clients send datagrams
-  control: net.Address,        // where operators connect, over TCP
-  max_shards: ShardCount = 8,  // the most shards that a counter may have
-  id_window: Span = 60s,       // how long a request id is remembered
+  listen: net.Address,             // where clients send datagrams
+  control: net.Address,            // where operators connect, over TCP
+  max_shards: ShardCount = 8,      // the most shards that a counter may have
+  split_rate: SplitRate = 10_000,  // the most increments a second for one shard
+  cool_down: Span = 10s,           // how long a counter has to stay cool before a merge
+  id_window: Span = 60s,           // how long a request id is remembered
 }
 
 // Every core listens at the same port, and the system divides the senders among them.
@@ -37,7 +41,12 @@ fn serve_clients(address: net.Address, core: Size, counters: Counters) {
   )
 }
 
-fn serve_operators(address: net.Address, tokens: config.Tokens, counters: Counters) {
+fn serve_operators(
+  address: net.Address,
+  tokens: config.Tokens,
+  counters: Counters,
+  policy: Policy,
+) {
   has_listened = listener.serve(
     address.host,
     address.port,
@@ -45,6 +54,7 @@ fn serve_operators(address: net.Address, tokens: config.Tokens, counters: Counte
     port => Console.line("control on {address.line_with_port(port)}"),
     connection => operators.handle_connection(edit connection, tokens, counters),
     operators.send_goodbye,
+    background: () => rebalancer.run(counters, policy),
   )
   if not has_listened { tasks.quit(1) }
 }
@@ -54,14 +64,21 @@ fn main() {
   options = cli.read<Options>("counters")
   tokens = config.tokens_from_env("OPERATORS")
   counters = Counters.new(options.max_shards, options.id_window)
+  policy = Policy {
+    ceiling: options.max_shards,
+    split_rate: options.split_rate,
+    cool_down: options.cool_down,
+  }
+
   core_count = config.core_count(options.listen.port, at_most: stripes.stripe_count)
   with Stripes = stripes.new() {
-    // Operators have a thread of their own, so that they and the clients don't hold each other up.
+    // Operators and the rebalancer share a thread of their own, so that clients don't wait for
+    // them.
     cores.each(core_count + 1, core => {
       if core < core_count {
         serve_clients(options.listen, core, counters)
       } else {
-        serve_operators(options.control, tokens, counters)
+        serve_operators(options.control, tokens, counters, policy)
       }
     })
   }

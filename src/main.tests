@@ -1,4 +1,5 @@
 // These tests run the real main on a simulated network and clock.
+import tasks
 import server/scenarios {
   checkpoint, close, connect_to, send_sigterm, udp_connect_to, wait, write_bytes,
 }
@@ -9,7 +10,15 @@ const token = "0123456789abcdef"
 const limit = "18446744073709551615"
 
 fn with_server(scenario: fn()) {
-  settings = ["--listen", "127.0.0.1:8090", "--control", "127.0.0.1:9000", "OPERATORS=ann:{token}"]
+  settings = [
+    "--listen",
+    "127.0.0.1:8090",
+    "--control",
+    "127.0.0.1:9000",
+    "--split-rate",
+    "20",
+    "OPERATORS=ann:{token}",
+  ]
   scenarios.run(main, settings: settings, scenario)
 }
 
@@ -31,6 +40,17 @@ fn operate(command: Str) -> Text {
 fn send(datagram: Str, client: Str = "client") -> Text {
   udp_connect_to(client, 8090)
   write_bytes(client, datagram, 100ms).bytes().utf8_lossy()
+}
+
+// For three seconds, each client adds 1 to the counter ten times a second.
+fn heat(name: Str, client_count: Int) {
+  tasks.each_index(client_count, client => {
+    for turn in 0..30 {
+      _ = tasks.sleep(100ms)
+      id = "{name}-{client}-{turn}"
+      expect send("add {id} {name} 1", "client-{client}") == "ok {id} counted\n"
+    }
+  })
 }
 
 test "clients share a total for each name" {
@@ -106,6 +126,41 @@ test "a pin splits or merges a counter, and that's logged" {
     expect since.was_logged(`split name="views" from=1 to=8 total=5 cause="pin"`)
     expect since.was_logged(`merge name="views" from=8 to=1 total=7 cause="pin"`)
     expect since.was_logged(`pin name="views" shards=8 operator="ann"`)
+  })
+}
+
+test "a hot counter is split, and is merged once it has cooled" {
+  with_server(() => {
+    since = checkpoint()
+    heat("likes", client_count: 1)
+    heat("views", client_count: 5)
+    expect send("get r1 views") == "total r1 150 split 3\n"
+    expect send("get r2 likes") == "total r2 30 whole 1\n"
+
+    wait(8s)
+    expect send("get r3 views") == "total r3 150 split 3\n"
+    wait(14s)
+    expect send("get r4 views") == "total r4 150 whole 1\n"
+    expect since.was_logged(`split name="views" from=1`)
+    expect since.was_logged(`to=1 total=150 cause="rate"`)
+    expect not since.was_logged("likes")
+  })
+}
+
+test "a pinned counter ignores its rate, until it's unpinned" {
+  with_server(() => {
+    expect operate("pin views 1") == "ok\n" and operate("pin sale 4") == "ok\n"
+    heat("views", client_count: 5)
+    expect send("get r1 views") == "total r1 150 whole 1\n"
+    wait(1m)
+    expect send("get r2 sale") == "total r2 0 split 4\n"
+
+    expect operate("unpin views") == "ok\n" and operate("unpin sale") == "ok\n"
+    heat("views", client_count: 5)
+    expect send("get r3 views") == "total r3 300 split 3\n"
+    expect send("get r4 sale") == "total r4 0 split 4\n"
+    wait(8s)
+    expect send("get r5 sale") == "total r5 0 whole 1\n"
   })
 }
 

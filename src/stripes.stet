@@ -7,7 +7,18 @@ import ./shards { Shard, ShardCount }
 pub const stripe_count = shards.max_shards
 
 // The first argument of each operation picks the stripe.
-pub locked port Stripes = Stripe { shard, set_shard, try_add, route, set_route, recall, remember }
+pub locked port Stripes = Stripe {
+  shard,
+  set_shard,
+  try_add,
+  route,
+  set_route,
+  routes,
+  count_traffic,
+  take_traffic,
+  recall,
+  remember,
+}
 
 // How many shards a counter's increments have to choose from, and whether an operator fixed that.
 pub data Route { shard_count: ShardCount = 1, is_pinned: Bool = false }
@@ -18,6 +29,9 @@ pub type Stripe {
   // Every stripe has the same routes, so that no one lock is in the way of a hot counter. The
   // default route isn't stored.
   routes: Map<Text, Route> = Map(),
+
+  // How many increments each name has had in this stripe since the rebalancer last looked.
+  traffic: Map<Text, Int> = Map(),
   receipts: Receipts = Receipts.new(),
 }
 
@@ -40,6 +54,12 @@ fn Stripe.route(self, _stripe: Int, name: Str) -> Route { @routes.get(name) else
 fn Stripe.set_route(edit self, _stripe: Int, name: Str, route: Route) {
   if route == Route {} { @routes.swap_remove(name) } else { @routes[name] = route }
 }
+
+fn Stripe.routes(self, _stripe: Int) -> Map<Text, Route> { @routes }
+
+fn Stripe.count_traffic(edit self, _stripe: Int, name: Str) { @traffic.increment(name) }
+
+fn Stripe.take_traffic(edit self, _stripe: Int) -> Map<Text, Int> { replace(edit @traffic, Map()) }
 
 // Returns the answer to an increment whose id is still within its window, or none for any other.
 fn Stripe.recall(edit self, _stripe: Int, increment: Increment, now: MonotonicTime) -> Outcome? {
