@@ -8,6 +8,7 @@ import server/config
 import server/listener
 import ./clients
 import ./counters { Counters }
+import ./journal { Journal }
 import ./operators
 import ./policy { Policy, SplitRate }
 import ./rebalancer
@@ -71,7 +72,7 @@ fn main() {
   }
 
   core_count = config.core_count(options.listen.port, at_most: stripes.stripe_count)
-  with Stripes = stripes.new() {
+  with Stripes = stripes.new(), Journal = journal.new() {
     // Operators and the rebalancer share a thread of their own, so that clients don't wait for
     // them.
     cores.each(core_count + 1, core => {

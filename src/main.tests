@@ -164,6 +164,28 @@ test "a pinned counter ignores its rate, until it's unpinned" {
   })
 }
 
+test "the report has the splits, the merges, the busiest names and the shard counts" {
+  with_server(() => {
+    for command in ["pin sale 4", "pin sale 4", "pin sale 2"] { expect operate(command) == "ok\n" }
+    expect send("add r1 likes 1000") == "ok r1 counted\n"
+    heat("views", client_count: 3)
+    wait(2s)
+    report = operate("report")
+    expect report.lines().map(line => line.cut_text(" at ").0) == [
+      "splits 2",
+      "merges 1",
+      "split sale from 1 to 4 by pin",
+      "merge sale from 4 to 2 by pin",
+      "split views from 1 to 2 by rate",
+      "busy views 90 in 5s",
+      "busy likes 1 in 5s",
+      "shards sale 2 pinned",
+      "shards views 2 auto",
+      "ok",
+    ]
+  })
+}
+
 test "a pin has to be from one to the ceiling" {
   with_server(() => {
     for count in [-1, 0, 9, 1000] { expect operate("pin views {count}") == "refused bad_count\n" }
@@ -173,12 +195,13 @@ test "a pin has to be from one to the ceiling" {
   })
 }
 
-test "only an operator can pin" {
+test "only an operator can pin or get a report" {
   with_server(() => {
     expect control("pin views 2\n") == "refused unauthorized\n"
     expect control("auth {token}0\npin views 2\n") == "refused unauthorized\n"
     expect control("auth\npin views 2\n") == "refused unauthorized\n"
-    expect send("pin views 2") == ""
+    expect control("report\n") == "refused unauthorized\n"
+    expect send("pin views 2") == "" and send("report") == ""
     expect send("get r1 views") == "total r1 0 whole 1\n"
   })
 }

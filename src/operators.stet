@@ -6,19 +6,20 @@ import server/auth_throttle
 import server/config
 import server/listener
 import ./counters { Counters }
-import ./journal
+import ./journal { Journal }
 import ./protocol
 
 const max_line_size = protocol.max_datagram_size
 
 pub const options: listener.Options = listener.Options { files_per_connection: 0 }
 
-type Command = pin(name: Text, count: Int) | unpin(name: Text)
+type Command = pin(name: Text, count: Int) | unpin(name: Text) | report
 
 fn parse_command(line: [u8]) -> Command? {
   match line.words().list() {
     ["pin", name, count] => :pin(try protocol.parse_name(name), try count.to_int())
     ["unpin", name] => :unpin(try protocol.parse_name(name))
+    ["report"] => :report
     else => none
   }
 }
@@ -70,9 +71,24 @@ fn run_command(command: Command, operator: Str, counters: Counters) -> Text {
       counters.unpin(name)
       logging.info("unpin", [("name", "{name}"), ("operator", "{operator}")])
     }
+    :report => return report(counters)
   }
 
   "ok\n"
+}
+
+// The history, and then each counter that's split or pinned now.
+fn report(counters: Counters) -> Text {
+  var text = Journal.report()
+  routes = counters.routes()
+  for name in routes.keys().sorted() {
+    route = routes[name]
+    text.add(
+      "shards {name} {route.shard_count} {if route.is_pinned { "pinned" } else { "auto" }}\n"
+    )
+  }
+
+  text + "ok\n"
 }
 
 pub fn send_goodbye(socket: net.Conn, reason: listener.EndReason) {

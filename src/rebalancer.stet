@@ -1,7 +1,7 @@
 // Watches each counter's rate, and splits or merges it as the policy says.
 import tasks
 import ./counters { Counters }
-import ./journal
+import ./journal { Journal }
 import ./policy { Cooling, Policy }
 import ./stripes { Route }
 
@@ -49,7 +49,9 @@ pub fn run(counters: Counters, policy: Policy) {
   var cooling = Map<Text, Cooling>(), since = Clock.monotonic()
   while tasks.sleep(period) is :woke {
     now = Clock.monotonic()
-    cooling = rebalance(counters, policy, counters.take_traffic(), now - since, cooling)
-    since = now
+    interval = now - replace(edit since, now)
+    traffic = counters.take_traffic()
+    Journal.add_traffic(traffic, interval)
+    cooling = rebalance(counters, policy, traffic, interval, cooling)
   }
 }
