@@ -1,20 +1,48 @@
 // Answers clients' datagrams. Each core runs this with a socket of its own.
 import error
+import logging
 import net
+import rate_limit { Bucket, BucketLimit }
 import tasks
 import ./counters { Counters }
-import ./protocol { Request }
+import ./protocol { Increment, Request }
 
-fn answer(counters: Counters, core: Size, request: Request) -> Text {
+// A hot counter at its limit refuses increments faster than a log could take them.
+const overflow_log_limit = BucketLimit { n: 10, per: 1s, burst: 100 }
+
+type Worker { counters: Counters, core: Size, overflow_lines: Bucket, unlogged_overflows: Int = 0 }
+
+fn Worker.log_overflow(edit self, increment: Increment) {
+  if @overflow_lines.try_take(overflow_log_limit, Clock.monotonic()) is not :allowed {
+    @unlogged_overflows += 1
+    return
+  }
+
+  logging.warn("refused an overflow", [
+    ("name", "{increment.name}"),
+    ("id", "{increment.id}"),
+    ("amount", "{increment.amount}"),
+    ("unlogged_before", "{@unlogged_overflows}"),
+  ])
+  @unlogged_overflows = 0
+}
+
+fn Worker.answer(edit self, request: Request) -> Text {
   match request {
-    :add(increment) => protocol.outcome_reply(increment.id, counters.add(increment, core))
-    :get(id, name) => protocol.total_reply(id, counters.read(name))
+    :add(increment) => {
+      outcome = @counters.add(increment, @core)
+      if outcome is :refused(:overflow) { @log_overflow(increment) }
+      protocol.outcome_reply(increment.id, outcome)
+    }
+    :get(id, name) => protocol.total_reply(id, @counters.read(name))
     :malformed(id) => protocol.outcome_reply(id, :refused(:malformed))
   }
 }
 
 // Returns once it's canceled.
 pub fn serve(socket: net.Socket, counters: Counters, core: Size) {
+  overflow_lines = Bucket.full(overflow_log_limit, Clock.monotonic())
+  var worker = Worker { counters, core, overflow_lines }
   var datagram = List<u8>()
   while not tasks.is_canceled() {
     datagram.clear()
@@ -23,7 +51,7 @@ pub fn serve(socket: net.Socket, counters: Counters, core: Size) {
         request = protocol.parse_request(datagram) else continue
 
         // A reply that can't be sent is like one that's lost: the client asks again.
-        _ = Udp.reply(socket, sender, answer(counters, core, request))
+        _ = Udp.reply(socket, sender, worker.answer(request))
       }
       :refused | :timed_out | :canceled => {}
       :closed | :malformed => fail error.unavailable("the UDP socket failed")

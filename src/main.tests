@@ -73,6 +73,28 @@ test "a total can reach the 64-bit limit, and can't pass it" {
   })
 }
 
+test "an overflow is logged, and a flood of them is summed up" {
+  with_server(() => {
+    since = checkpoint()
+    expect send("add first views {limit}") == "ok first counted\n"
+    for turn in 0..150 {
+      expect send("add r{turn} views 7") == "refused r{turn} overflow\n"
+    }
+
+    expect since.was_logged(`refused an overflow name="views" id="r0" amount=7 unlogged_before=0`)
+
+    // The first 100 are logged, and then one for each 100 ms that the flood lasts.
+    logged = since.log_lines().count(line => line.contains("overflow"))
+    expect 100 <= logged <= 100 + (checkpoint().at - since.at) / 100
+
+    wait(1s)
+    expect send("add last views 7") == "refused last overflow\n"
+    unlogged =
+      since.log_lines().filter_map(line => (try line.cut_text("unlogged_before=").1).to_int())
+    expect unlogged.size + unlogged.sum() == 151
+  })
+}
+
 test "an increment that's sent again within its window is counted once" {
   with_server(() => {
     expect send("add r1 views 2") == "ok r1 counted\n"
