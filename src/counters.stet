@@ -4,15 +4,21 @@
 // The stripes that it would fill at the ceiling are its row, so a block that holds the row has the
 // whole counter to itself. A request id hashes to the stripe that remembers it.
 import cores
+import server/config
 import ./protocol { Increment, Outcome, Reading }
 import ./shards { Counter, Shard, ShardCount }
 import ./stripes { Route, Stripes, stripe_count }
 
 // Knows which stripes to use. The counters themselves are behind the Stripes port.
-pub type Counters { hasher: cores.Stripes, pub readonly ceiling: ShardCount, id_window: Duration }
+pub type Counters {
+  hasher: cores.Stripes,
+  ceiling: ShardCount,
+  id_window: Duration,
+  max_counters: Size,
+}
 
-pub fn Counters.new(ceiling: ShardCount, id_window: Duration) -> Counters {
-  Counters { hasher: cores.Stripes.new(stripe_count), ceiling, id_window }
+pub fn Counters.new(ceiling: ShardCount, id_window: Duration, max_counters: Size) -> Counters {
+  Counters { hasher: cores.Stripes.new(stripe_count), ceiling, id_window, max_counters }
 }
 
 fn Counters.stripe_of_shard(self, name: Str, index: Int) -> Int {
@@ -38,10 +44,21 @@ fn scatter(row: [Int], name: Str, counter: Counter) {
   for index, stripe in row { Stripes.set_shard(stripe, name, counter.shards.get(index)) }
 }
 
+// Returns false if the name is new and there are too many counters. Otherwise the caller, which has
+// to hold the row and the first stripe, must go on to store the counter.
+fn Counters.try_admit(self, row: [Int], name: Str) -> Bool {
+  Stripes.shard(row[0], name) is not none or Stripes.try_admit(0, @max_counters)
+}
+
 // The id is looked up and remembered in the same block as the amount is added, since two copies of
 // a datagram can reach two cores at once.
 pub fn Counters.add(self, increment: Increment, core: Size) -> Outcome {
   now = Clock.monotonic()
+  if not config.has_memory_for_growth() {
+    // No id is forgotten early to make room, so a resend can still be acknowledged.
+    return Stripes.recall(@hasher.stripe_of(increment.id), increment, now) else :refused(:full)
+  }
+
   @add_to_shard(increment, core, now) else @add_to_counter(increment, now)
 }
 
@@ -64,10 +81,11 @@ fn Counters.add_to_shard(self, increment: Increment, core: Size, now: MonotonicT
 fn Counters.add_to_counter(self, increment: Increment, now: MonotonicTime) -> Outcome {
   id_stripe = @hasher.stripe_of(increment.id)
   row = @row(increment.name)
-  atomic Stripes[id_stripe, ..row] {
+  atomic Stripes[0, id_stripe, ..row] {
     if Stripes.recall(id_stripe, increment, now) is some(outcome) { return outcome }
     var counter = @gather(row, increment.name)
     if not counter.try_add(increment.amount) { return :refused(:overflow) }
+    if not @try_admit(row, increment.name) { return :refused(:full) }
     scatter(row, increment.name, counter)
     Stripes.count_traffic(row[0], increment.name)
     Stripes.remember(id_stripe, increment, now + @id_window)
@@ -83,7 +101,7 @@ pub fn Counters.read(self, name: Str) -> Reading {
 }
 
 pub type Cause = rate | pin
-pub type ResizeError = bad_count | pinned
+pub type ResizeError = bad_count | pinned | full
 pub data Change { name: Text, from: Int, to: Int, total: u64, cause: Cause }
 
 pub fn Change.is_split(self) -> Bool { @to > @from }
@@ -97,11 +115,13 @@ fn reroute(name: Str, route: Route) {
 // only another pin can resize it, until it's unpinned.
 pub fn Counters.resize(self, name: Str, count: Int, cause: Cause) -> Change fails ResizeError {
   row = @row(name)
+  has_memory = config.has_memory_for_growth()
   atomic Stripes {
     if Stripes.route(0, name).is_pinned and cause is not :pin { fail :pinned }
     var counter = @gather(row, name)
     from = counter.shards.size
     if not counter.try_resize(count) { fail :bad_count }
+    if (count > from and not has_memory) or not @try_admit(row, name) { fail :full }
     scatter(row, name, counter)
     reroute(name, Route { shard_count: counter.shards.size, is_pinned: cause is :pin })
     Change { name, from, to: counter.shards.size, total: counter.total(), cause }
@@ -128,4 +148,9 @@ pub fn Counters.take_traffic(self) -> Map<Text, Int> {
   }
 
   traffic
+}
+
+// A stripe forgets old ids whenever it looks one up. This frees them once the traffic has stopped.
+pub fn Counters.forget_expired_ids(self, now: MonotonicTime) {
+  for stripe in 0..stripe_count { Stripes.forget_expired(stripe, now) }
 }

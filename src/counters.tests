@@ -4,7 +4,7 @@ import ./shards { max_total }
 
 with Stripes = stripes.new()
 
-fn new_counters() -> Counters { Counters.new(ceiling: 4, id_window: 1h) }
+fn new_counters() -> Counters { Counters.new(ceiling: 4, id_window: 1h, max_counters: 2) }
 
 fn views(id: Str, amount: u64) -> Increment { Increment { id, name: "views", amount } }
 
@@ -60,7 +60,7 @@ test "a shard that lacks room uses the others', up to the limit" {
 }
 
 test "counters whose rows overlap keep their own totals" {
-  counters = Counters.new(ceiling: 64, id_window: 1h)
+  counters = Counters.new(ceiling: 64, id_window: 1h, max_counters: 2)
   for name in ["a", "bb"] { _ = counters.resize(name, 64, :rate) }
   for core in 0..64 {
     for name in ["a", "bb"] {
@@ -70,6 +70,19 @@ test "counters whose rows overlap keep their own totals" {
   }
 
   expect counters.read("a").total == 64 and counters.read("bb").total == 128
+}
+
+test "cores that race to make counters get just as many as the quota allows" {
+  counters = new_counters()
+  names = ["a", "b", "c", "d"]
+  outcomes = simulate(only: [], () => {
+    cores.map(names, name => counters.add(Increment { id: name, name, amount: 1 }, core: 0))
+  })
+
+  expect outcomes.count(outcome => outcome == :counted) == 2
+  for index, name in names {
+    expect (outcomes[index], counters.read(name).total) is (:counted, 1) | (:refused(:full), 0)
+  }
 }
 
 // There are few ids, so that cores often race with the same one. Two halves overflow.

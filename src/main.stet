@@ -25,6 +25,7 @@ data Options is cli.Cli {
   split_rate: SplitRate = 10_000,  // the most increments a second for one shard
   cool_down: Span = 10s,           // how long a counter has to stay cool before a merge
   id_window: Span = 60s,           // how long a request id is remembered
+  max_counters: Size = 1_000_000,  // the most names that may have counters
 }
 
 // Every core listens at the same port, and the system divides the senders among them.
@@ -64,7 +65,7 @@ fn serve_operators(
 fn main() {
   options = cli.read<Options>("counters")
   tokens = config.tokens_from_env("OPERATORS")
-  counters = Counters.new(options.max_shards, options.id_window)
+  counters = Counters.new(options.max_shards, options.id_window, options.max_counters)
   policy = Policy {
     ceiling: options.max_shards,
     split_rate: options.split_rate,

@@ -17,6 +17,8 @@ fn with_server(scenario: fn()) {
     "127.0.0.1:9000",
     "--split-rate",
     "20",
+    "--max-counters",
+    "3",
     "OPERATORS=ann:{token}",
   ]
   scenarios.run(main, settings: settings, scenario)
@@ -124,6 +126,21 @@ test "a resend at the limit gets the same verdict as the first time" {
     expect send("add r1 views {limit}") == "ok r1 counted\n"
     expect send("add r1 views {limit}") == "ok r1 duplicate\n"
     for _ in 0..2 { expect send("add r2 views 1") == "refused r2 overflow\n" }
+  })
+}
+
+test "once there are too many counters, only a new name is refused" {
+  with_server(() => {
+    expect send("get r0 unused") == "total r0 0 whole 1\n" and operate("unpin unused") == "ok\n"
+    expect operate("pin a 8") == "ok\n"
+    for name in ["a", "b", "c"] {
+      expect send("add {name}1 {name} 1") == "ok {name}1 counted\n"
+    }
+
+    expect send("add r1 d 1") == "refused r1 full\n"
+    expect operate("pin d 2") == "refused full\n"
+    expect send("get r2 d") == "total r2 0 whole 1\n"
+    expect send("add r1 c 1") == "ok r1 counted\n" and operate("pin c 2") == "ok\n"
   })
 }
 

@@ -6,7 +6,7 @@ pub const max_datagram_size = 2048
 
 pub data Increment { id: Str, name: Str, amount: u64 }
 pub type Request = add(Increment) | get(id: Str, name: Str) | malformed(id: Str)
-pub type Refusal = malformed | overflow | id_reused
+pub type Refusal = malformed | overflow | id_reused | full
 pub type Outcome = counted | duplicate | refused(Refusal)
 pub data Reading { total: u64, shard_count: Int }
 

@@ -32,6 +32,7 @@ fn rebalance(
         change = counters.resize(name, count, :rate) catch reason {
           match reason {
             :pinned => continue  // An operator got there first.
+            :full => continue    // It's tried again in the next interval.
             :bad_count => panic("a plan stays within the ceiling")
           }
         }
@@ -53,5 +54,6 @@ pub fn run(counters: Counters, policy: Policy) {
     traffic = counters.take_traffic()
     Journal.add_traffic(traffic, interval)
     cooling = rebalance(counters, policy, traffic, interval, cooling)
+    counters.forget_expired_ids(now)
   }
 }

@@ -18,6 +18,8 @@ pub locked port Stripes = Stripe {
   take_traffic,
   recall,
   remember,
+  forget_expired,
+  try_admit,
 }
 
 // How many shards a counter's increments have to choose from, and whether an operator fixed that.
@@ -33,6 +35,9 @@ pub type Stripe {
   // How many increments each name has had in this stripe since the rebalancer last looked.
   traffic: Map<Text, Int> = Map(),
   receipts: Receipts = Receipts.new(),
+
+  // How many counters there are in all. Only the first stripe's is used.
+  counter_count: Size = 0,
 }
 
 pub fn new() -> List<Stripe> { List.filled_by(stripe_count, _ => Stripe {}) }
@@ -69,4 +74,15 @@ fn Stripe.recall(edit self, _stripe: Int, increment: Increment, now: MonotonicTi
 
 fn Stripe.remember(edit self, _stripe: Int, increment: Increment, expires: MonotonicTime) {
   @receipts.remember(increment, expires)
+}
+
+fn Stripe.forget_expired(edit self, _stripe: Int, now: MonotonicTime) {
+  @receipts.forget_expired(now)
+}
+
+// Counts a new counter, unless there are too many.
+fn Stripe.try_admit(edit self, _stripe: Int, max_counters: Size) -> Bool {
+  if @counter_count >= max_counters { return false }
+  @counter_count += 1
+  true
 }
