@@ -4,10 +4,15 @@
 // The stripes that it would fill at the ceiling are its row, so a block that holds the row has the
 // whole counter to itself. A request id hashes to the stripe that remembers it.
 import cores
+import serving
 import server/config
 import ./protocol { Increment, Outcome, Reading }
 import ./shards { Counter, Shard, ShardCount }
 import ./stripes { Route, Stripes, stripe_count }
+
+// Counters are never freed, so they stop well short of the memory limit. If they could fill it,
+// there would be no room for request ids, and every increment would be refused from then on.
+const max_memory_percent_for_new_names = 50
 
 // Knows which stripes to use. The counters themselves are behind the Stripes port.
 pub type Counters {
@@ -44,10 +49,12 @@ fn scatter(row: [Int], name: Str, counter: Counter) {
   for index, stripe in row { Stripes.set_shard(stripe, name, counter.shards.get(index)) }
 }
 
-// Returns false if the name is new and there are too many counters. Otherwise the caller, which has
+// Returns false if the name is new and there's no room for it. Otherwise the caller, which has
 // to hold the row and the first stripe, must go on to store the counter.
 fn Counters.try_admit(self, row: [Int], name: Str) -> Bool {
-  Stripes.shard(row[0], name) is not none or Stripes.try_admit(0, @max_counters)
+  if Stripes.shard(row[0], name) is not none { return true }
+  not serving.lasts_past(max_memory_percent_for_new_names, 0)
+    and Stripes.try_admit(0, @max_counters)
 }
 
 // The id is looked up and remembered in the same block as the amount is added, since two copies of

@@ -1,4 +1,5 @@
 import concurrency_check { Call, Timing }
+import runtime
 import sim
 import ./shards { max_total }
 
@@ -70,6 +71,22 @@ test "counters whose rows overlap keep their own totals" {
   }
 
   expect counters.read("a").total == 64 and counters.read("bb").total == 128
+}
+
+test "when memory is short, resends, reads and merges still work" {
+  counters = new_counters()
+  _ = counters.resize("views", 2, :rate)
+  expect counters.add(views("r1", 5), core: 1) == :counted
+
+  runtime.simulate_memory_shortage(true)
+  expect counters.add(views("r1", 5), core: 0) == :duplicate
+  expect counters.add(views("r2", 1), core: 0) == :refused(:full)
+  expect counters.resize("views", 4, :rate) fails :full
+  _ = counters.resize("views", 1, :rate)
+  expect counters.read("views") == Reading { total: 5, shard_count: 1 }
+
+  runtime.simulate_memory_shortage(false)
+  expect counters.add(views("r2", 1), core: 0) == :counted
 }
 
 test "cores that race to make counters get just as many as the quota allows" {
