@@ -1,4 +1,4 @@
-// Checks the built server, for what a simulation can't show: real sockets and real cores.
+// Checks the built server, for what a simulation can't show: real sockets, cores and memory.
 import exec
 import net
 import settings
@@ -32,6 +32,10 @@ fn connect(port: net.Port) -> net.Socket {
 
 // Returns the lines of the reply, without the `ok` that ends it.
 fn operate(port: net.Port, command: Str) -> List<Text> {
+  exchange(port, command) catch e { panic("{command}: {e}") }
+}
+
+fn exchange(port: net.Port, command: Str) -> List<Text> {
   connection = net.connect("127.0.0.1", port)
   connection.add("auth {token}\n{command}\n")
   var reader = streams.LineReader.new(4096), lines = List<Text>()
@@ -48,18 +52,24 @@ fn operate(port: net.Port, command: Str) -> List<Text> {
   lines
 }
 
-fn main() {
+// Runs `check` against a new server that has 32 MB of memory, and then stops it.
+fn with_server(port: net.Port, options: [Text], check: fn()) {
   program = Env.get("PROGRAM") else panic("PROGRAM isn't set")
-  port = settings.port("PORT") else panic("PORT isn't set")
-  command =
-    exec.any_program(program, ["--listen", "127.0.0.1:{port}", "--control", "127.0.0.1:{port}"])
+  address = "127.0.0.1:{port}"
+  var arguments: List<Text> = ["--listen", address, "--control", address]
+  arguments.extend(options)
   start = exec.Start {
     output: :pipe,
     error: :inherit,
-    settings: [exec.EnvVar { name: "OPERATORS", value: "ann:0123456789abcdef" }],
+    settings: [
+      exec.EnvVar { name: "OPERATORS", value: "ann:0123456789abcdef" },
+      exec.EnvVar { name: "STET_CORES", value: "4" },
+      exec.EnvVar { name: "STET_MEMORY", value: "32M" },
+    ],
   }
 
-  :started(server) = exec.start(command, start) else panic("the server didn't start")
+  :started(server) =
+    exec.start(exec.any_program(program, arguments), start) else panic("the server didn't start")
 
   // It prints a line for each of its two ports.
   output = Exec.stream(server, :output) else panic("the server has no output")
@@ -68,11 +78,114 @@ fn main() {
     if not output.next_line(edit reader) { panic("the server didn't start") }
   }
 
-  _ = operate(port, "pin views 4")
-  tasks.each_index(100, client => { _ = ask(connect(port), "add", "r{client}", "views 1") })
-  if ask(connect(port), "get", "last", "views")[2..].join(" ") != "100 split 4" {
+  check()
+  if exec.stop(server, :term, 10s) is not :exited(0) { panic("the server didn't stop cleanly") }
+}
+
+fn wait_until(what: Str, is_done: fn() -> Bool) {
+  for _ in 0..600 {
+    if is_done() { return }
+    _ = tasks.sleep(100ms)
+  }
+
+  panic("gave up waiting for {what}")
+}
+
+type Progress { sent: Int = 0, acknowledged: Int = 0 }
+
+shared port Clients = Progress { send, acknowledge, now }
+
+fn Progress.send(edit self) { @sent += 1 }
+
+fn Progress.acknowledge(edit self) { @acknowledged += 1 }
+
+fn Progress.now(self) -> Progress { self }
+
+// Sends each increment from two ports at once, so that the copies often reach different cores.
+fn run_client(port: net.Port, client: Int, increments: Int) {
+  sockets = [connect(port), connect(port)]
+  for turn in 0..increments {
+    Clients.send()
+    tasks.each_index(2, index => {
+      reply = ask(sockets[index], "add", "c{client}-{turn}", "views 1")
+      if reply[0] != "ok" { panic("an increment got {reply}") }
+    })
+
+    Clients.acknowledge()
+
+    before = Clients.now()
+    total = ask(sockets[0], "get", "g{turn}", "views")[2].to_int() else panic("no total")
+    if not (before.acknowledged <= total <= Clients.now().sent) { panic("a read was inexact") }
+  }
+}
+
+fn check_totals_while_resizing(port: net.Port) {
+  with Clients = Progress {} {
+    tasks.cancel_when(
+      () => tasks.each_index(40, client => run_client(port, client, 1000)),
+      () => {
+        while tasks.sleep(20ms) is :woke {
+          tasks.uncanceled(10s, () => { _ = operate(port, "pin views {Random.below(64) + 1}") })
+        }
+      },
+    )
+  }
+
+  if ask(connect(port), "get", "last", "views")[2] != "40000" { panic("wrong total") }
+}
+
+fn check_rebalancing(port: net.Port) {
+  socket = connect(port)
+  var total = 0
+  wait_until("a split", () => {
+    for _ in 0..50 {
+      total += 1
+      _ = ask(socket, "add", "s{total}", "sale 1")
+    }
+
+    ask(socket, "get", "hot{total}", "sale")[2..4].join(" ") == "{total} split"
+  })
+
+  wait_until(
+    "a merge",
+    () => ask(socket, "get", "cool", "sale")[2..].join(" ") == "{total} whole 1",
+  )
+  if not operate(port, "report").any(line => line.starts_with("merge sale")) {
+    panic("the report lacks the merge")
+  }
+}
+
+// Floods the server with the longest ids and names, until it has no room for another.
+fn check_full_memory(port: net.Port) {
+  socket = connect(port)
+  if ask(socket, "add", "first", "views 1")[0] != "ok" { panic("the first increment was refused") }
+  var number = 0
+  loop {
+    number += 1
+    reply = ask(socket, "add", number.zero_pad(128), "{number.zero_pad(1024)} 18446744073709551615")
+    if reply[2] == "full" { break }
+    if reply[0] != "ok" or number > 32_000 { panic("name {number} got {reply}") }
+  }
+
+  // Memory is briefly tighter while the rebalancer looks over the flood's traffic.
+  wait_until("room for the old counter", () => ask(socket, "add", "second", "views 1")[0] == "ok")
+  if ask(socket, "get", "last", 1.zero_pad(1024))[2] != "18446744073709551615" {
     panic("wrong total")
   }
 
-  if exec.stop(server, :term, 10s) is not :exited(0) { panic("the server didn't stop cleanly") }
+  wait_until(
+    "a full report",
+    () => operate(port, "report").count(line => line.starts_with("busy")) == 10,
+  )
+}
+
+fn main() {
+  port = settings.port("PORT") else panic("PORT isn't set")
+  with_server(
+    port,
+    ["--max-shards", "64", "--id-window", "1h"],
+    () => check_totals_while_resizing(port),
+  )
+  with_server(port, ["--split-rate", "20", "--cool-down", "1s"], () => check_rebalancing(port))
+  with_server(port, ["--id-window", "1h"], () => check_full_memory(port))
 }
