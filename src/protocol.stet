@@ -36,6 +36,8 @@ fn parse_operands(id: Str, words: [[u8]]) -> Request? {
 // Returns none for a datagram that gets no reply. That includes every reply, since two servers that
 // answered each other's replies would never stop.
 pub fn parse_request(datagram: [u8]) -> Request? {
+  claim never panics
+
   words = datagram.words().list()
   ["add" | "get", word, ..] = words[..] else return none
   id = try parse_word(word, max_id_size)
