@@ -12,3 +12,15 @@
 4. A split or a merge never changes a total.
 5. A total never wraps. An increment is refused for overflow only if the whole total would pass the limit, and a refused increment changes no total.
 6. A pinned counter keeps its number of shards until an operator says otherwise, and only an operator can pin one.
+
+## Other rules that a user would notice
+- All clients and counters share one space of request ids. A `get`'s id is only echoed.
+- An id's window starts when it's counted, and a resend doesn't extend it. After the window, the same datagram counts again.
+- A refused id isn't remembered. So after `full`, another copy of that datagram may be counted, and is then acknowledged.
+- A name that has never been used reads as 0. An `add` or a `pin` makes its counter, and counters are never removed.
+- A datagram gets no reply if it's over 2,048 bytes, or doesn't start with `add` or `get` and a valid id.
+- Rates are measured each second, in increments that were counted, whatever their amounts.
+- A split goes straight to the fewest shards that keep each within the split rate, up to the ceiling. A merge needs fewer shards to have been enough, at half of that rate, for the whole cool-down.
+- New names are refused once half of the memory limit is in use. At 70%, so are new increments and splits, until ids expire. Resends, reads and merges still work.
+- Each core logs up to 100 overflows at once, and then 10 a second. Its next such line says how many it left out.
+- A wrong token, a malformed command or a minute's silence closes an operator's connection.
