@@ -41,6 +41,11 @@ pub fn Policy.plan(
       and 2 * max(rate, cooling.peak_rate) <= count * @split_rate
   }
 
+  // The time and the peak that the next plan goes by are true ones.
+  claim if result is :wait(next) {
+    next.duration == cooling.duration + interval and next.peak_rate == max(rate, cooling.peak_rate)
+  }
+
   // A split counter that has been cool for long enough is made whole.
   claim if current > 1
       and 2 * max(rate, cooling.peak_rate) <= @split_rate
