@@ -50,6 +50,30 @@ test "an id is remembered across a split and a merge" {
   }
 }
 
+// An increment is counted by the whole counter if its name is new or its shard lacks room, and
+// otherwise by one shard.
+type Way = new_name | only_shard | one_of_four_shards | shard_without_room
+
+test "an id is remembered for exactly its window, whichever way it was counted" {
+  counters = new_counters()
+  way = each(Way.all)
+  if way != :new_name {
+    _ = counters.resize("views", if way == :only_shard { 1 } else { 4 }, :rate)
+  }
+
+  amount = if way == :shard_without_room { max_total / 3 } else { 5 }
+  expect counters.add(views("r1", amount), core: 1) == :counted
+
+  sim.sleep(1h - 1ms)
+  expect counters.add(views("r1", amount), core: 2) == :duplicate
+  expect counters.read("views").total == amount
+
+  // That resend didn't extend the window.
+  sim.sleep(1ms)
+  expect counters.add(views("r1", amount), core: 2) == :counted
+  expect counters.read("views").total == 2 * amount
+}
+
 test "a shard that lacks room uses the others', up to the limit" {
   counters = new_counters()
   _ = counters.resize("views", 4, :rate)
@@ -87,6 +111,17 @@ test "when memory is short, resends, reads and merges still work" {
 
   runtime.simulate_memory_shortage(false)
   expect counters.add(views("r2", 1), core: 0) == :counted
+}
+
+test "when memory is short, an id is still remembered for exactly its window" {
+  counters = new_counters()
+  expect counters.add(views("r1", 5), core: 0) == :counted
+  runtime.simulate_memory_shortage(true)
+  sim.sleep(1h - 1ms)
+  expect counters.add(views("r1", 5), core: 0) == :duplicate
+  expect counters.add(views("r1", 6), core: 0) == :refused(:id_reused)
+  sim.sleep(1ms)
+  expect counters.add(views("r1", 5), core: 0) == :refused(:full)
 }
 
 test "cores that race to make counters get just as many as the quota allows" {

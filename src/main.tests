@@ -111,6 +111,18 @@ test "an increment that's sent again within its window is counted once" {
   })
 }
 
+test "a later increment of a name has the whole window too" {
+  with_server(() => {
+    expect send("add r1 views 1") == "ok r1 counted\n"
+    expect send("add r2 views 2") == "ok r2 counted\n"
+    wait(59.5s)
+    expect send("add r2 views 2") == "ok r2 duplicate\n"
+    wait(500ms)
+    expect send("add r2 views 2") == "ok r2 counted\n"
+    expect send("get r3 views") == "total r3 5 whole 1\n"
+  })
+}
+
 test "an id that comes back with another name or amount is refused" {
   with_server(() => {
     expect send("add r1 views 2") == "ok r1 counted\n"
