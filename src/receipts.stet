@@ -6,6 +6,9 @@ pub data Receipt { name: Text, amount: u64, expires: MonotonicTime }
 pub type Receipts {
   pub readonly by_id: Map<Text, Receipt> = Map(),
   oldest_first: Deque<Text> = Deque(),
+
+  // The most ids that the two have held since they were last shrunk.
+  peak_size: Size = 0,
 }
 
 pub fn Receipts.new() -> Receipts { Receipts {} }
@@ -37,6 +40,7 @@ pub fn Receipts.remember(edit self, increment: Increment, expires: MonotonicTime
 
   @by_id[increment.id] = Receipt { name: increment.name, amount: increment.amount, expires }
   @oldest_first.push_back(increment.id)
+  @peak_size = max(@peak_size, @by_id.size)
 }
 
 pub fn Receipts.forget_expired(edit self, now: MonotonicTime) {
@@ -49,4 +53,15 @@ pub fn Receipts.forget_expired(edit self, now: MonotonicTime) {
     @by_id.swap_remove(id)
     @oldest_first.pop_front()
   }
+}
+
+// Forgetting an id leaves its room allocated. After a flood, that room alone could keep the memory
+// too full for a new name, for good.
+pub fn Receipts.free_spare_room(edit self) {
+  claim @by_id == old @by_id
+
+  if @by_id.size >= @peak_size.ceil_div(4) { return }
+  @by_id.shrink_to_fit()
+  @oldest_first.shrink_to_fit()
+  @peak_size = @by_id.size
 }

@@ -13,6 +13,7 @@ test "receipts agree with a list of everything that was counted" (steps: List<St
         increment = Increment { id: id.name, name: "views", amount }
         now = start + second * 1s
         receipts.forget_expired(now)
+        receipts.free_spare_room()
         recent = counted.filter(((_, _, at)) => second - at < 10)
         expect receipts.by_id.size == recent.size
 
@@ -27,4 +28,18 @@ test "receipts agree with a list of everything that was counted" (steps: List<St
       }
     }
   }
+}
+
+test "the ids that outlast a flood are kept, and still expire, once its room is freed" {
+  start = Clock.monotonic()
+  var receipts = Receipts.new()
+  for number in 0..100 {
+    receipts.remember(Increment { id: "r{number}", name: "views", amount: 1 }, start + number * 1s)
+  }
+
+  receipts.forget_expired(start + 96s)
+  receipts.free_spare_room()
+  expect receipts.peak_size == 3 and receipts.by_id.keys().sorted() == ["r97", "r98", "r99"]
+  receipts.forget_expired(start + 98s)
+  expect receipts.by_id.keys() == ["r99"]
 }

@@ -78,6 +78,7 @@ fn Stripe.remember(edit self, _stripe: Int, increment: Increment, expires: Monot
 
 fn Stripe.forget_expired(edit self, _stripe: Int, now: MonotonicTime) {
   @receipts.forget_expired(now)
+  @receipts.free_spare_room()
 }
 
 // Counts a new counter, unless there are too many.

@@ -179,6 +179,26 @@ fn check_full_memory(port: net.Port) {
   )
 }
 
+// Fills the memory with the ids of one counter. They're short, so their tables are most of it.
+fn check_recovery_from_a_flood(port: net.Port) {
+  tasks.each_index(20, client => {
+    flooder = connect(port)
+    for turn in 0..20_000 {
+      reply = ask(flooder, "add", "{client}-{turn}", "v 1")
+      if reply[2] == "full" { return }
+      if reply[0] != "ok" { panic("an increment got {reply}") }
+    }
+
+    panic("the ids never filled the memory")
+  })
+
+  socket = connect(port)
+  if ask(socket, "add", "late", "likes 1")[2] != "full" { panic("a new name had room") }
+
+  // Nothing reaches the other stripes from here on, so only the rebalancer can free their ids.
+  wait_until("room for a new name", () => ask(socket, "add", "late", "likes 1")[0] == "ok")
+}
+
 fn main() {
   port = settings.port("PORT") else panic("PORT isn't set")
   with_server(
@@ -188,4 +208,5 @@ fn main() {
   )
   with_server(port, ["--split-rate", "20", "--cool-down", "1s"], () => check_rebalancing(port))
   with_server(port, ["--id-window", "1h"], () => check_full_memory(port))
+  with_server(port, ["--id-window", "15s"], () => check_recovery_from_a_flood(port))
 }
