@@ -60,6 +60,13 @@ fn Counters.try_admit(self, row: [Int], name: Str) -> Bool {
 // The id is looked up and remembered in the same block as the amount is added, since two copies of
 // a datagram can reach two cores at once.
 pub fn Counters.add(self, increment: Increment, core: Size) -> Outcome {
+  // The cores take a counter's shards in turn.
+  claim before Stripes.try_add(stripe, name, _) {
+    last Stripes.route(_, routed) returned route
+      and routed == name
+      and stripe == @stripe_of_shard(name, core % route.shard_count)
+  }
+
   now = Clock.monotonic()
   if not config.has_memory_for_growth() {
     // No id is forgotten early to make room, so a resend can still be acknowledged.
@@ -160,4 +167,10 @@ pub fn Counters.take_traffic(self) -> Map<Text, Int> {
 // A stripe forgets old ids whenever it looks one up. This frees them once the traffic has stopped.
 pub fn Counters.forget_expired_ids(self, now: MonotonicTime) {
   for stripe in 0..stripe_count { Stripes.forget_expired(stripe, now) }
+}
+
+// No two shards of a counter share a stripe, or its lock.
+pub proof fn shards_have_their_own_stripes(counters: Counters, name: Str, first: Int, second: Int) {
+  require 0 <= first < second < shards.max_shards
+  claim counters.stripe_of_shard(name, first) != counters.stripe_of_shard(name, second)
 }

@@ -77,6 +77,10 @@ fn main() {
     // Operators and the rebalancer share a thread of their own, so that clients don't wait for
     // them.
     cores.each(core_count + 1, core => {
+      // Each core adds as itself. Otherwise they would all contend for one shard of a split
+      // counter.
+      claim before Counters.add(_, _, adding_core) { adding_core == core }
+
       if core < core_count {
         serve_clients(options.listen, core, counters)
       } else {
