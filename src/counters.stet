@@ -58,7 +58,8 @@ fn Counters.try_admit(self, row: [Int], name: Str) -> Bool {
 }
 
 // The id is looked up and remembered in the same block as the amount is added, since two copies of
-// a datagram can reach two cores at once.
+// a datagram can reach two cores at once. The clock is read there too, or a wait for the locks
+// would come out of the id's window.
 pub fn Counters.add(self, increment: Increment, core: Size) -> Outcome {
   // The cores take a counter's shards in turn.
   claim before Stripes.try_add(stripe, name, _) {
@@ -67,22 +68,23 @@ pub fn Counters.add(self, increment: Increment, core: Size) -> Outcome {
       and stripe == @stripe_of_shard(name, core % route.shard_count)
   }
 
-  now = Clock.monotonic()
   if not config.has_memory_for_growth() {
     // No id is forgotten early to make room, so a resend can still be acknowledged.
+    now = Clock.monotonic()
     return Stripes.recall(@hasher.stripe_of(increment.id), increment, now) else :refused(:full)
   }
 
-  @add_to_shard(increment, core, now) else @add_to_counter(increment, now)
+  @add_to_shard(increment, core) else @add_to_counter(increment)
 }
 
 // The usual way, which locks only this core's shard and the id. Returns none, having counted
 // nothing, if the name is new, the shard lacks room, or a merge has just removed it.
-fn Counters.add_to_shard(self, increment: Increment, core: Size, now: MonotonicTime) -> Outcome? {
+fn Counters.add_to_shard(self, increment: Increment, core: Size) -> Outcome? {
   id_stripe = @hasher.stripe_of(increment.id)
   route = Stripes.route(id_stripe, increment.name)
   shard_stripe = @stripe_of_shard(increment.name, core % route.shard_count)
   atomic Stripes[id_stripe, shard_stripe] {
+    now = Clock.monotonic()
     if Stripes.recall(id_stripe, increment, now) is some(outcome) { return outcome }
     if not Stripes.try_add(shard_stripe, increment.name, increment.amount) { return none }
     Stripes.count_traffic(shard_stripe, increment.name)
@@ -92,10 +94,11 @@ fn Counters.add_to_shard(self, increment: Increment, core: Size, now: MonotonicT
   :counted
 }
 
-fn Counters.add_to_counter(self, increment: Increment, now: MonotonicTime) -> Outcome {
+fn Counters.add_to_counter(self, increment: Increment) -> Outcome {
   id_stripe = @hasher.stripe_of(increment.id)
   row = @row(increment.name)
   atomic Stripes[0, id_stripe, ..row] {
+    now = Clock.monotonic()
     if Stripes.recall(id_stripe, increment, now) is some(outcome) { return outcome }
     var counter = @gather(row, increment.name)
     if not counter.try_add(increment.amount) { return :refused(:overflow) }

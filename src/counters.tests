@@ -137,18 +137,27 @@ test "cores that race to make counters get just as many as the quota allows" {
   }
 }
 
-// There are few ids, so that cores often race with the same one. Two halves overflow.
+// There are few ids and names, so that cores often race with the same one. Two halves overflow.
 type Id = a | b | c | d
+type Name = views | likes
 type Count = Int where 0 <= it <= 5
-type Step = add(Id, Amount) | read | resize(Count, Cause) | unpin
 type Steps = List<Step> where it.size <= 5
+
+// A window lasts for two ticks of the clock. A sweep is the rebalancer's, of expired ids.
+type Step =
+  | add(Id, Name, Amount)
+  | read(Name)
+  | resize(Name, Count, Cause)
+  | unpin(Name)
+  | tick
+  | sweep
 
 type Answer =
   | added(Outcome)
   | reading(Reading)
   | resized(from: Int, to: Int)
   | kept(ResizeError)
-  | unpinned
+  | done
 
 table Amount | value: u64 {
   one        | 1
@@ -156,63 +165,103 @@ table Amount | value: u64 {
   under_half | 9_223_372_036_854_775_807
 }
 
+// Time passes only at a tick, which one core can make in the middle of another's step.
+locked type TickingClock { now: MonotonicTime }
+
+port Ticks {
+  tick()
+}
+
+TickingClock is Ticks {
+  fn tick(edit self) { @now += 30m }
+}
+
+TickingClock is Clock {
+  forward now, monotonic_micros
+  fn monotonic(self) -> MonotonicTime { @now }
+}
+
 fn Counters.run(self, step: Step, core: Size) -> Answer {
   match step {
-    :add(id, amount) => :added(@add(views(id.name, amount.value), core))
-    :read => :reading(@read("views"))
-    :resize(count, cause) => {
-      change = @resize("views", count, cause) catch reason { return :kept(reason) }
-      :resized(change.from, change.to)
+    :add(id, name, amount) => {
+      return :added(@add(Increment { id: id.name, name: name.name, amount: amount.value }, core))
     }
-    :unpin => {
-      @unpin("views")
-      :unpinned
+    :read(name) => return :reading(@read(name.name))
+    :resize(name, count, cause) => {
+      change = @resize(name.name, count, cause) catch reason { return :kept(reason) }
+      return :resized(change.from, change.to)
     }
+    :unpin(name) => @unpin(name.name)
+    :tick => Ticks.tick()
+    :sweep => @forget_expired_ids(Clock.monotonic())
   }
+
+  :done
 }
 
-// One counter as SPEC.md describes it, with no shards to keep.
-data Model { counted: Map<Id, Amount> = Map(), shard_count: Int = 1, is_pinned: Bool = false }
+// The service as SPEC.md describes it, with no shards to keep, and nothing ever forgotten.
+data Model { counted: List<Counted> = [], settings: Map<Name, Settings> = Map(), ticks: Int = 0 }
+data Counted { id: Id, name: Name, amount: Amount, tick: Int }
+data Settings { shard_count: Int = 1, is_pinned: Bool = false }
+
+fn Model.total(self, name: Name) -> i128 {
+  @counted.sum(each => if each.name == name { i128(each.amount.value) } else { 0 })
+}
+
+fn Model.add(edit self, id: Id, name: Name, amount: Amount) -> Outcome {
+  if @counted.first_where(each => each.id == id and @ticks - each.tick < 2) is some(first) {
+    return if first.name == name and first.amount == amount {
+      :duplicate
+    } else {
+      :refused(:id_reused)
+    }
+  }
+
+  if @total(name) + i128(amount.value) > 18_446_744_073_709_551_615 { return :refused(:overflow) }
+  @counted.push(Counted { id, name, amount, tick: @ticks })
+  :counted
+}
 
 fn Model.run(edit self, step: Step) -> Answer {
-  total = @counted.values().sum(amount => i128(amount.value))
   match step {
-    :add(id, amount) => {
-      if @counted.get(id) is some(first) {
-        return :added(if first == amount { :duplicate } else { :refused(:id_reused) })
-      }
-
-      if total + i128(amount.value) > 18_446_744_073_709_551_615 {
-        return :added(:refused(:overflow))
-      }
-
-      @counted[id] = amount
-      :added(:counted)
+    :add(id, name, amount) => return :added(@add(id, name, amount))
+    :read(name) => {
+      shard_count = @settings.get(name)?.shard_count else 1
+      return :reading(Reading { total: u64(@total(name)), shard_count })
     }
-    :read => :reading(Reading { total: u64(total), shard_count: @shard_count })
-    :resize(count, cause) => {
-      if @is_pinned and cause is :rate { return :kept(:pinned) }
+    :resize(name, count, cause) => {
+      edit settings = @settings.get_or_insert(name, Settings {})
+      if settings.is_pinned and cause is :rate { return :kept(:pinned) }
       if count < 1 or count > 4 { return :kept(:bad_count) }
-      if cause is :pin { @is_pinned = true }
-      :resized(replace(edit @shard_count, count), count)
+      if cause is :pin { settings.is_pinned = true }
+      return :resized(replace(edit settings.shard_count, count), count)
     }
-    :unpin => {
-      @is_pinned = false
-      :unpinned
-    }
+    :unpin(name) => @settings.get_or_insert(name, Settings {}).is_pinned = false
+    :tick => @ticks += 1
+    :sweep => {}
   }
+
+  :done
 }
 
-fn expect_some_order(scripts: [List<Step>]) {
+fn Counters.record(self, script: [Step], core: Size) -> List<Call<Step, Answer>> {
+  script.map(step => concurrency_check.call(step, Timing {}, each => @run(each, core)))
+}
+
+// Runs `setup`, then each script on a core of its own, and then reads the totals.
+fn expect_some_order(scripts: [List<Step>], setup: [Step] = []) {
   counters = new_counters()
-  histories = simulate(
-    only: [],
-    () => cores.map(List.filled_by(scripts.size, core => core), core => {
-      scripts[core].map(
-        step => concurrency_check.call(step, Timing {}, each => counters.run(each, core))
+  histories = with Clock, Ticks = TickingClock { now: Clock.monotonic() } {
+    before = counters.record(setup, 0)
+    during = simulate(only: [], () => {
+      cores.map(
+        List.filled_by(scripts.size, core => core),
+        core => counters.record(scripts[core], core),
       )
-    }),
-  )
+    })
+
+    during + [before, counters.record([:read(:views), :read(:likes)], 0)]
+  }
 
   calls = concurrency_check.merge(histories)
   expect calls.all(call => call.result is not none)
@@ -231,17 +280,70 @@ test "any steps on three cores fit some sequential order" (
 
 test "resends, reads and resizes that race at the limit fit some sequential order" {
   expect_some_order([
-    [:add(:a, :half), :resize(4, :rate), :add(:c, :one), :resize(1, :rate), :read],
-    [:add(:a, :half), :add(:b, :under_half), :read, :read],
-    [:read, :add(:b, :under_half), :add(:d, :half), :resize(3, :rate), :read],
+    [
+      :add(:a, :views, :half),
+      :resize(:views, 4, :rate),
+      :add(:c, :views, :one),
+      :resize(:views, 1, :rate),
+      :read(:views),
+    ],
+    [:add(:a, :views, :half), :add(:b, :views, :under_half), :read(:views), :read(:views)],
+    [
+      :read(:views),
+      :add(:b, :views, :under_half),
+      :add(:d, :views, :half),
+      :resize(:views, 3, :rate),
+      :read(:views),
+    ],
   ])
 }
 
 test "a pin that races with a resize by rate is never undone by it" {
   expect_some_order([
-    [:resize(3, :pin), :read, :unpin, :resize(1, :pin), :read],
-    [:resize(4, :rate), :resize(1, :rate), :resize(2, :rate), :read],
+    [
+      :resize(:views, 3, :pin),
+      :read(:views),
+      :unpin(:views),
+      :resize(:views, 1, :pin),
+      :read(:views),
+    ],
+    [
+      :resize(:views, 4, :rate),
+      :resize(:views, 1, :rate),
+      :resize(:views, 2, :rate),
+      :read(:views),
+    ],
   ])
+}
+
+// With no names, both copies go to the whole counter. With both, each goes to one shard.
+test "one id that races with two names is counted for just one of them" {
+  existing: List<Name> = each([], [:views], [:views, :likes])
+  expect_some_order(
+    [
+      [:add(:a, :views, :one), :add(:b, :likes, :one), :read(:likes)],
+      [:add(:a, :likes, :one), :add(:b, :views, :one), :read(:views)],
+      [:add(:a, :views, :one), :add(:b, :views, :one)],
+    ],
+    setup: existing.map(name => :resize(name, 4, :rate)),
+  )
+}
+
+test "resends that race with the end of their window are counted once in the next" {
+  // A shard has room for one, and only the whole counter has room for the other.
+  resend = Step.add(:a, :views, each(Amount.one, :under_half))
+  expect_some_order(
+    [[resend, resend], [resend, :read(:views), resend], [:tick, :sweep, resend]],
+    setup: [:resize(:views, 4, :rate), resend, :tick],
+  )
+}
+
+test "a window starts when its id is counted, however long that was held up" {
+  send = Step.add(:a, :views, :one)
+  expect_some_order(
+    [[send, :tick, send], [:tick, :read(:views)], [:tick, :read(:views)]],
+    setup: each([], [Step.resize(:views, 4, :rate)]),
+  )
 }
 
 // What the clients know: the amounts that they've sent, and those that were acknowledged.
