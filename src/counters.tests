@@ -268,6 +268,13 @@ fn expect_some_order(scripts: [List<Step>], setup: [Step] = []) {
   expect concurrency_check.find_violation(Model {}, calls, (model, call) => {
     call.result == model.run(call.request)
   }) is none
+
+  // No answer shows a wrong route, which would only send increments to the wrong shards.
+  for name in ["views", "likes"] {
+    route = Stripes.route(0, name)
+    expect route.shard_count == counters.read(name).shard_count
+    for stripe in 0..stripe_count { expect Stripes.route(stripe, name) == route }
+  }
 }
 
 test "any steps on three cores fit some sequential order" (
@@ -313,6 +320,12 @@ test "a pin that races with a resize by rate is never undone by it" {
       :resize(:views, 2, :rate),
       :read(:views),
     ],
+  ])
+}
+
+test "an unpin that races with a pin doesn't bring back the old route" {
+  expect_some_order([[:unpin(:views), :unpin(:views)], [:resize(:views, 4, :pin)]], setup: [
+    :resize(:views, 2, :pin),
   ])
 }
 
