@@ -10,8 +10,16 @@ pub type Receipts {
   // The most ids that the two have held since they were last shrunk.
   peak_size: Size = 0,
 }
+  // The queue has each remembered id once, and no others. One that it lacked would never be freed.
+  claim every id: Text {
+    @oldest_first.items().count_of(id) == if @by_id.has(id) { 1 } else { 0 }
+  }
 
-pub fn Receipts.new() -> Receipts { Receipts {} }
+pub fn Receipts.new() -> Receipts {
+  claim result.by_id.is_empty()
+
+  Receipts {}
+}
 
 // Returns the answer to an increment whose id has been seen, or none if the id is new.
 pub fn Receipts.recall(self, increment: Increment) -> Outcome? {
@@ -35,8 +43,9 @@ pub fn Receipts.recall(self, increment: Increment) -> Outcome? {
 
 pub fn Receipts.remember(edit self, increment: Increment, expires: MonotonicTime) {
   require not @by_id.has(increment.id)
+  claim never panics
   claim @recall(increment) == :duplicate and @by_id[increment.id].expires == expires
-  claim every id, receipt in old @by_id { @by_id.get(id) == receipt }
+  claim every id: Text { id == increment.id or @by_id.get(id) == (old @by_id).get(id) }
 
   @by_id[increment.id] = Receipt { name: increment.name, amount: increment.amount, expires }
   @oldest_first.push_back(increment.id)
@@ -44,8 +53,11 @@ pub fn Receipts.remember(edit self, increment: Increment, expires: MonotonicTime
 }
 
 pub fn Receipts.forget_expired(edit self, now: MonotonicTime) {
-  // No id is forgotten within its window.
+  claim never panics
+
+  // No id is forgotten within its window, and no receipt is added or changed.
   claim every id, receipt in old @by_id { receipt.expires <= now or @by_id.get(id) == receipt }
+  claim every id, receipt in @by_id { (old @by_id).get(id) == receipt }
 
   while @oldest_first.first() is some(id) {
     receipt = @by_id.get(id) else panic("each id in the queue has a receipt")
