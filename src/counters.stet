@@ -3,12 +3,14 @@
 // A name hashes to its home stripe, and the counter's shards are in that stripe and those after it.
 // The stripes that it would fill at the ceiling are its row, so a block that holds the row has the
 // whole counter to itself. A request id hashes to the stripe that remembers it.
+part storage_proofs
+
 import cores
 import serving
 import server/config
 import ./protocol { Increment, Outcome, Reading }
 import ./shards { Counter, Shard, ShardCount }
-import ./stripes { Route, Stripes, stripe_count }
+import ./stripes { Route, Stripe, Stripes, stripe_count }
 
 // Counters are never freed, so they stop well short of the memory limit. If they could fill it,
 // there would be no room for request ids, and every increment would be refused from then on.
@@ -20,38 +22,69 @@ pub type Counters {
   ceiling: ShardCount,
   id_window: Duration,
   max_counters: Size,
-}
+} where hasher.n == stripe_count
+
+type StripeIndex = Int where 0 <= it < stripe_count
 
 pub fn Counters.new(ceiling: ShardCount, id_window: Duration, max_counters: Size) -> Counters {
   Counters { hasher: cores.Stripes.new(stripe_count), ceiling, id_window, max_counters }
 }
 
-fn Counters.stripe_of_shard(self, name: Str, index: Int) -> Int {
-  (@hasher.stripe_of(name) + index) % stripe_count
+fn Counters.stripe_of(self, key: Str) -> StripeIndex {
+  claim never panics
+  claim terminates
+
+  @hasher.stripe_of(key)
 }
 
-fn Counters.row(self, name: Str) -> List<Int> {
-  home = @hasher.stripe_of(name)
+fn Counters.stripe_of_shard(self, name: Str, index: Size) -> StripeIndex {
+  (@stripe_of(name) + index) % stripe_count
+}
+
+spec fn Counters.is_row(self, row: [StripeIndex], name: Str) -> Bool {
+  row.size == @ceiling and every index, stripe in row { stripe == @stripe_of_shard(name, index) }
+}
+
+fn Counters.row(self, name: Str) -> List<StripeIndex> {
+  claim @is_row(result, name)
+
+  home = @stripe_of(name)
   List.filled_by(@ceiling, index => (home + index) % stripe_count)
 }
 
 // The caller has to hold the row, here and in `scatter`.
-fn Counters.gather(self, row: [Int], name: Str) -> Counter {
+fn Counters.gather(self, row: [StripeIndex], name: Str) -> Counter {
+  proved require @is_row(row, name)
+  claim before Counters.assemble(_, found) { last find_shards(row, name) returned found }
+  claim last Counters.assemble(self, _) returned counter and result == counter
+  claim result.ceiling == @ceiling
+
+  @assemble(find_shards(row, name))
+}
+
+fn find_shards(row: [StripeIndex], name: Str) -> List<Shard> {
   var found = List<Shard>()
   for stripe in row {
     if Stripes.shard(stripe, name) is some(shard) { found.push(shard) }
   }
 
+  found
+}
+
+// Panics if the shards don't make up a whole counter. storage_proofs.stet shows that they do.
+fn Counters.assemble(self, take found: List<Shard>) -> Counter {
   if found.is_empty() { Counter.new(@ceiling) } else { Counter.of(found, @ceiling) }
 }
 
-fn scatter(row: [Int], name: Str, counter: Counter) {
+fn Counters.scatter(self, row: [StripeIndex], name: Str, counter: Counter) {
+  proved require @is_row(row, name) and counter.ceiling == @ceiling
+
   for index, stripe in row { Stripes.set_shard(stripe, name, counter.shards.get(index)) }
 }
 
 // Returns false if the name is new and there's no room for it. Otherwise the caller, which has
 // to hold the row and the first stripe, must go on to store the counter.
-fn Counters.try_admit(self, row: [Int], name: Str) -> Bool {
+fn Counters.try_admit(self, row: [StripeIndex], name: Str) -> Bool {
   if Stripes.shard(row[0], name) is not none { return true }
   not serving.lasts_past(max_memory_percent_for_new_names, 0)
     and Stripes.try_admit(0, @max_counters)
@@ -71,7 +104,7 @@ pub fn Counters.add(self, increment: Increment, core: Size) -> Outcome {
   if not config.has_memory_for_growth() {
     // No id is forgotten early to make room, so a resend can still be acknowledged.
     now = Clock.monotonic()
-    return Stripes.recall(@hasher.stripe_of(increment.id), increment, now) else :refused(:full)
+    return Stripes.recall(@stripe_of(increment.id), increment, now) else :refused(:full)
   }
 
   @add_to_shard(increment, core) else @add_to_counter(increment)
@@ -80,7 +113,7 @@ pub fn Counters.add(self, increment: Increment, core: Size) -> Outcome {
 // The usual way, which locks only this core's shard and the id. Returns none, having counted
 // nothing, if the name is new, the shard lacks room, or a merge has just removed it.
 fn Counters.add_to_shard(self, increment: Increment, core: Size) -> Outcome? {
-  id_stripe = @hasher.stripe_of(increment.id)
+  id_stripe = @stripe_of(increment.id)
   route = Stripes.route(id_stripe, increment.name)
   shard_stripe = @stripe_of_shard(increment.name, core % route.shard_count)
   atomic Stripes[id_stripe, shard_stripe] {
@@ -95,7 +128,7 @@ fn Counters.add_to_shard(self, increment: Increment, core: Size) -> Outcome? {
 }
 
 fn Counters.add_to_counter(self, increment: Increment) -> Outcome {
-  id_stripe = @hasher.stripe_of(increment.id)
+  id_stripe = @stripe_of(increment.id)
   row = @row(increment.name)
   atomic Stripes[0, id_stripe, ..row] {
     now = Clock.monotonic()
@@ -103,7 +136,7 @@ fn Counters.add_to_counter(self, increment: Increment) -> Outcome {
     var counter = @gather(row, increment.name)
     if not counter.try_add(increment.amount) { return :refused(:overflow) }
     if not @try_admit(row, increment.name) { return :refused(:full) }
-    scatter(row, increment.name, counter)
+    @scatter(row, increment.name, counter)
     Stripes.count_traffic(row[0], increment.name)
     Stripes.remember(id_stripe, increment, now + @id_window)
   }
@@ -139,7 +172,7 @@ pub fn Counters.resize(self, name: Str, count: Int, cause: Cause) -> Change fail
     from = counter.shards.size
     if not counter.try_resize(count) { fail :bad_count }
     if (count > from and not has_memory) or not @try_admit(row, name) { fail :full }
-    scatter(row, name, counter)
+    @scatter(row, name, counter)
     reroute(name, Route { shard_count: counter.shards.size, is_pinned: cause is :pin })
     Change { name, from, to: counter.shards.size, total: counter.total(), cause }
   }

@@ -15,6 +15,10 @@ import ./rebalancer
 import ./shards { ShardCount }
 import ./stripes { Stripes }
 
+// Shards are only changed by the steps that storage_proofs.stet covers.
+claim never uses Stripes.set_shard except [Counters.scatter]
+claim never uses Stripes.try_add except [Counters.add]
+
 type Span = Duration where it > 0s
 
 // Counts increments that arrive over UDP. Set OPERATORS to NAME:TOKEN pairs, with commas between.

@@ -86,6 +86,19 @@ pub fn Counter.try_resize(edit self, count: Int) -> Bool {
   true
 }
 
+// The counter after one of its shards has taken an increment by itself.
+pub spec fn Counter.with_shard(self, index: Int, shard: Shard) -> Counter {
+  opaque
+
+  require 0 <= index < @shards.size
+  require shard.value + shard.room == @shards[index].value + @shards[index].room
+  claim result.ceiling == @ceiling and result.shards == @shards.with_item_at(index, shard)
+  claim result.shards.sum(each => each.value)
+    == @shards.sum(each => each.value) - @shards[index].value + shard.value
+
+  Counter { shards: @shards.with_item_at(index, shard), ceiling: @ceiling }
+}
+
 // Whatever one shard accepts by itself, the whole counter could have accepted.
 pub proof fn a_shard_never_overflows_its_counter(counter: Counter, index: Int, amount: u64) {
   require 0 <= index < counter.shards.size and amount <= counter.shards[index].room

@@ -39,17 +39,18 @@ pub type Stripe {
   // How many counters there are in all. Only the first stripe's is used.
   counter_count: Size = 0,
 }
+  claim every method except [set_shard, try_add] { @shards == old @shards }
 
 pub fn new() -> List<Stripe> { List.filled_by(stripe_count, _ => Stripe {}) }
 
-fn Stripe.shard(self, _stripe: Int, name: Str) -> Shard? { @shards.get(name) }
+pub fn Stripe.shard(self, _stripe: Int, name: Str) -> Shard? { @shards.get(name) }
 
-fn Stripe.set_shard(edit self, _stripe: Int, name: Str, shard: Shard?) {
+pub fn Stripe.set_shard(edit self, _stripe: Int, name: Str, shard: Shard?) {
   if shard is some(kept) { @shards[name] = kept } else { @shards.swap_remove(name) }
 }
 
 // Returns false if the counter has no shard here, or if that shard lacks room.
-fn Stripe.try_add(edit self, _stripe: Int, name: Str, amount: u64) -> Bool {
+pub fn Stripe.try_add(edit self, _stripe: Int, name: Str, amount: u64) -> Bool {
   edit shard = @shards.get(name) else return false
   shard.try_add(amount)
 }
