@@ -85,6 +85,15 @@ fn Counters.scatter(self, row: [StripeIndex], name: Str, counter: Counter) {
 // Returns false if the name is new and there's no room for it. Otherwise the caller, which has
 // to hold the row and the first stripe, must go on to store the counter.
 fn Counters.try_admit(self, row: [StripeIndex], name: Str) -> Bool {
+  proved require @is_row(row, name)
+
+  // A counter that exists is never refused, and a new one only for lack of room.
+  claim last Stripes.shard(@stripe_of(name), name) returned first
+    and result == (first is not none or Stripes.try_admit(0, @max_counters) returned true)
+  claim result
+    or serving.lasts_past(50, 0) returned true
+    or Stripes.try_admit(0, @max_counters) returned false
+
   if Stripes.shard(row[0], name) is not none { return true }
   not serving.lasts_past(max_memory_percent_for_new_names, 0)
     and Stripes.try_admit(0, @max_counters)
@@ -145,6 +154,12 @@ fn Counters.add_to_counter(self, increment: Increment) -> Outcome {
 }
 
 pub fn Counters.read(self, name: Str) -> Reading {
+  claim never uses Stripes except [Stripes.shard]
+  claim last Counters.gather(self, _, name) returned found
+    and result.total == found.total()
+    and result.shard_count == found.shards.size
+  claim 1 <= result.shard_count <= @ceiling
+
   row = @row(name)
   counter = atomic Stripes[..row] { @gather(row, name) }
   Reading { total: counter.total(), shard_count: counter.shards.size }
@@ -158,12 +173,47 @@ pub fn Change.is_split(self) -> Bool { @to > @from }
 
 // The caller has to hold every stripe.
 fn reroute(name: Str, route: Route) {
+  claim before Stripes.set_route(_, routed, given) { routed == name and given == route }
+  claim every stripe in 0..stripe_count { Stripes.set_route(stripe) called }
+
   for stripe in 0..stripe_count { Stripes.set_route(stripe, name, route) }
 }
 
 // Moves the values and reroutes the increments as one step. Once a counter is resized by a pin,
 // only another pin can resize it, until it's unpinned.
 pub fn Counters.resize(self, name: Str, count: Int, cause: Cause) -> Change fails ResizeError {
+  // A split or a merge never changes a total, or touches another counter.
+  claim before Counters.scatter(_, _, stored_name, stored) {
+    last Counters.gather(self, _, name) returned found
+      and stored_name == name
+      and stored.total() == found.total()
+      and stored.shards.size == count
+  }
+
+  claim before reroute(routed, route) {
+    routed == name and route.shard_count == count and route.is_pinned == (cause is :pin)
+  }
+
+  // It's done in full or not at all.
+  claim Counters.scatter.calls.size == if succeeds { 1 } else { 0 }
+  claim reroute.calls.size == if succeeds { 1 } else { 0 }
+
+  // It's refused for just these reasons.
+  claim last Stripes.route(0, name) returned route
+    and (fails :pinned) == (route.is_pinned and cause is :rate)
+  claim fails :pinned or (fails :bad_count) == not (1 <= count <= @ceiling)
+  claim if fails :full {
+    Counters.try_admit returned false
+      or (config.has_memory_for_growth returned false
+        and last Counters.gather returned found
+        and count > found.shards.size)
+  }
+
+  claim if succeeds {
+    last Counters.gather(self, _, name) returned found
+      and result == Change { name, from: found.shards.size, to: count, total: found.total(), cause }
+  }
+
   row = @row(name)
   has_memory = config.has_memory_for_growth()
   atomic Stripes {
@@ -180,6 +230,13 @@ pub fn Counters.resize(self, name: Str, count: Int, cause: Cause) -> Change fail
 
 // The counter keeps its shards until its rate calls for a change.
 pub fn Counters.unpin(self, name: Str) {
+  claim before reroute(routed, route) {
+    last Stripes.route(0, name) returned was
+      and routed == name
+      and route.shard_count == was.shard_count
+      and not route.is_pinned
+  }
+
   atomic Stripes {
     reroute(name, Route { ..Stripes.route(0, name), is_pinned: false })
   }

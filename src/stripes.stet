@@ -40,6 +40,7 @@ pub type Stripe {
   counter_count: Size = 0,
 }
   claim every method except [set_shard, try_add] { @shards == old @shards }
+  claim every method except [set_route] { @routes == old @routes }
 
 pub fn new() -> List<Stripe> { List.filled_by(stripe_count, _ => Stripe {}) }
 
@@ -58,6 +59,11 @@ pub fn Stripe.try_add(edit self, _stripe: Int, name: Str, amount: u64) -> Bool {
 fn Stripe.route(self, _stripe: Int, name: Str) -> Route { @routes.get(name) else Route {} }
 
 fn Stripe.set_route(edit self, _stripe: Int, name: Str, route: Route) {
+  claim @route(0, name) == route
+  claim every other: Text {
+    other == name or @route(0, other) == (old self).route(0, other)
+  }
+
   if route == Route {} { @routes.swap_remove(name) } else { @routes[name] = route }
 }
 
@@ -84,6 +90,9 @@ fn Stripe.forget_expired(edit self, _stripe: Int, now: MonotonicTime) {
 
 // Counts a new counter, unless there are too many.
 fn Stripe.try_admit(edit self, _stripe: Int, max_counters: Size) -> Bool {
+  claim result == (old @counter_count < max_counters)
+  claim @counter_count == old @counter_count + if result { 1 } else { 0 }
+
   if @counter_count >= max_counters { return false }
   @counter_count += 1
   true
