@@ -99,15 +99,60 @@ fn Counters.try_admit(self, row: [StripeIndex], name: Str) -> Bool {
     and Stripes.try_admit(0, @max_counters)
 }
 
+// How many times the amount has gone into a total, by one shard or by the whole counter.
+spec fn times_added() -> Int {
+  (if Stripes.try_add returned true { 1 } else { 0 }) + Counters.scatter.calls.size
+}
+
 // The id is looked up and remembered in the same block as the amount is added, since two copies of
 // a datagram can reach two cores at once. The clock is read there too, or a wait for the locks
 // would come out of the id's window.
 pub fn Counters.add(self, increment: Increment, core: Size) -> Outcome {
-  // The cores take a counter's shards in turn.
-  claim before Stripes.try_add(stripe, name, _) {
-    last Stripes.route(_, routed) returned route
-      and routed == name
+  // An id that's still known gets the stripe's answer, and changes nothing. Any other is either
+  // added once, remembered and acknowledged, or else refused with nothing changed.
+  claim last Stripes.recall returned known and match known {
+    some(answer) => result == answer and times_added() == 0 and not Stripes.remember called
+    none if result is :counted => times_added() == 1 and Stripes.remember called
+    none =>
+      result is :refused(:overflow | :full) and times_added() == 0 and not Stripes.remember called
+  }
+
+  // Every core asks the same stripe about an id, which is then remembered for the whole window.
+  claim before Stripes.recall(stripe, asked, now) {
+    stripe == @stripe_of(increment.id) and asked == increment and last Clock.monotonic returned now
+  }
+
+  claim before Stripes.remember(stripe, counted, expires) {
+    last Stripes.recall(stripe, counted, now) returned none and expires == now + @id_window
+  }
+
+  // Just its amount is added, to just its counter. The cores take a counter's shards in turn.
+  claim Stripes.try_add.calls.size <= 1
+  claim before Stripes.try_add(stripe, name, amount) {
+    last Stripes.route(_, increment.name) returned route
       and stripe == @stripe_of_shard(name, core % route.shard_count)
+      and name == increment.name
+      and amount == increment.amount
+  }
+
+  claim before Counters.scatter(_, _, name, stored) {
+    last Counters.gather(self, _, increment.name) returned found
+      and name == increment.name
+      and stored.total() == found.total() + increment.amount
+      and stored.shards.size == found.shards.size
+  }
+
+  // A new id is refused only if the whole total would pass the limit, or there's no room.
+  claim if result is :refused(:overflow) {
+    Stripes.recall returned some(_)
+      or (last Counters.gather(self, _, increment.name) returned found
+        and found.total() + increment.amount > 18_446_744_073_709_551_615)
+  }
+
+  claim if result is :refused(:full) {
+    Stripes.recall returned some(_)
+      or config.has_memory_for_growth returned false
+      or Counters.try_admit(self, _, increment.name) returned false
   }
 
   if not config.has_memory_for_growth() {

@@ -18,6 +18,12 @@ import ./stripes { Stripes }
 // Shards are only changed by the steps that storage_proofs.stet covers.
 claim never uses Stripes.set_shard except [Counters.scatter]
 claim never uses Stripes.try_add except [Counters.add]
+claim never uses Counters.scatter except [Counters.add, Counters.resize]
+
+// Ids are only remembered and forgotten by functions whose claims say when.
+claim never uses Stripes.remember except [Counters.add]
+claim never uses Stripes.recall except [Counters.add]
+claim never uses Stripes.forget_expired except [rebalancer.run]
 
 type Span = Duration where it > 0s
 

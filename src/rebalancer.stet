@@ -3,7 +3,7 @@ import tasks
 import ./counters { Counters }
 import ./journal { Journal }
 import ./policy { Cooling, Policy }
-import ./stripes { Route }
+import ./stripes { Route, Stripes }
 
 const period = 1s
 
@@ -47,6 +47,9 @@ fn rebalance(
 
 // Returns once it's canceled.
 pub fn run(counters: Counters, policy: Policy) {
+  // Ids are forgotten as of a time that has really come.
+  claim before Stripes.forget_expired(_, now) { Clock.monotonic returned now }
+
   var cooling = Map<Text, Cooling>(), since = Clock.monotonic()
   while tasks.sleep(period) is :woke {
     now = Clock.monotonic()

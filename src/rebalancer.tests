@@ -1,6 +1,6 @@
 import sim
 import ./protocol { Increment }
-import ./stripes { Stripes, stripe_count }
+import ./stripes { stripe_count }
 
 with Stripes = stripes.new(), Journal = journal.new()
 

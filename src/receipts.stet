@@ -52,12 +52,15 @@ pub fn Receipts.remember(edit self, increment: Increment, expires: MonotonicTime
   @peak_size = max(@peak_size, @by_id.size)
 }
 
+// No id has been forgotten within its window, and no receipt has been added or changed.
+pub spec fn Receipts.is_left_of(self, earlier: Receipts, now: MonotonicTime) -> Bool {
+  (every id, receipt in earlier.by_id { receipt.expires <= now or @by_id.get(id) == receipt })
+    and every id, receipt in @by_id { earlier.by_id.get(id) == receipt }
+}
+
 pub fn Receipts.forget_expired(edit self, now: MonotonicTime) {
   claim never panics
-
-  // No id is forgotten within its window, and no receipt is added or changed.
-  claim every id, receipt in old @by_id { receipt.expires <= now or @by_id.get(id) == receipt }
-  claim every id, receipt in @by_id { (old @by_id).get(id) == receipt }
+  claim @is_left_of(old self, now)
 
   while @oldest_first.first() is some(id) {
     receipt = @by_id.get(id) else panic("each id in the queue has a receipt")

@@ -41,6 +41,9 @@ pub type Stripe {
 }
   claim every method except [set_shard, try_add] { @shards == old @shards }
   claim every method except [set_route] { @routes == old @routes }
+  claim every method except [recall, remember, forget_expired] {
+    identical(@receipts, old @receipts)
+  }
 
 pub fn new() -> List<Stripe> { List.filled_by(stripe_count, _ => Stripe {}) }
 
@@ -75,15 +78,29 @@ fn Stripe.take_traffic(edit self, _stripe: Int) -> Map<Text, Int> { replace(edit
 
 // Returns the answer to an increment whose id is still within its window, or none for any other.
 fn Stripe.recall(edit self, _stripe: Int, increment: Increment, now: MonotonicTime) -> Outcome? {
+  claim @receipts.is_left_of(old @receipts, now)
+  claim result is none or result == (old @receipts).recall(increment)
+  claim if (old @receipts).by_id.get(increment.id) is some(first) and now < first.expires {
+    result is not none
+  }
+
   @receipts.forget_expired(now)
   @receipts.recall(increment)
 }
 
 fn Stripe.remember(edit self, _stripe: Int, increment: Increment, expires: MonotonicTime) {
+  claim @receipts.recall(increment) == :duplicate
+    and @receipts.by_id[increment.id].expires == expires
+  claim every id: Text {
+    id == increment.id or @receipts.by_id.get(id) == (old @receipts).by_id.get(id)
+  }
+
   @receipts.remember(increment, expires)
 }
 
 fn Stripe.forget_expired(edit self, _stripe: Int, now: MonotonicTime) {
+  claim @receipts.is_left_of(old @receipts, now)
+
   @receipts.forget_expired(now)
   @receipts.free_spare_room()
 }
