@@ -3,7 +3,7 @@
 // A name hashes to its home stripe, and the counter's shards are in that stripe and those after it.
 // The stripes that it would fill at the ceiling are its row, so a block that holds the row has the
 // whole counter to itself. A request id hashes to the stripe that remembers it.
-part storage_proofs
+part panic_proofs, storage_proofs
 
 import cores
 import serving
@@ -206,7 +206,9 @@ pub fn Counters.read(self, name: Str) -> Reading {
   claim 1 <= result.shard_count <= @ceiling
 
   row = @row(name)
-  counter = atomic Stripes[..row] { @gather(row, name) }
+
+  // The home stripe is in the row already. The proof that the locks are held needs it named.
+  counter = atomic Stripes[row[0], ..row] { @gather(row, name) }
   Reading { total: counter.total(), shard_count: counter.shards.size }
 }
 

@@ -79,6 +79,7 @@ fn Stripe.take_traffic(edit self, _stripe: Int) -> Map<Text, Int> { replace(edit
 // Returns the answer to an increment whose id is still within its window, or none for any other.
 fn Stripe.recall(edit self, _stripe: Int, increment: Increment, now: MonotonicTime) -> Outcome? {
   claim @receipts.is_left_of(old @receipts, now)
+  claim (result is none) == not @receipts.by_id.has(increment.id)
   claim result is none or result == (old @receipts).recall(increment)
   claim if (old @receipts).by_id.get(increment.id) is some(first) and now < first.expires {
     result is not none
