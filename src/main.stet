@@ -25,6 +25,11 @@ claim never uses Stripes.remember except [Counters.add]
 claim never uses Stripes.recall except [Counters.add]
 claim never uses Stripes.forget_expired except [rebalancer.run]
 
+// Only an operator who has signed in can pin or unpin a counter.
+claim never uses Stripes.set_route except [Counters.resize, Counters.unpin]
+claim never uses Counters.resize except [operators.handle_connection, rebalancer.run]
+claim never uses Counters.unpin except [operators.handle_connection]
+
 type Span = Duration where it > 0s
 
 // Counts increments that arrive over UDP. Set OPERATORS to NAME:TOKEN pairs, with commas between.

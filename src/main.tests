@@ -9,8 +9,10 @@ with scenarios
 const token = "0123456789abcdef"
 const limit = "18446744073709551615"
 
-fn with_server(scenario: fn()) {
-  settings = [
+fn with_server(scenario: fn()) { with_settings(["OPERATORS=ann:{token}"], scenario) }
+
+fn with_settings(extra: [Text], scenario: fn()) {
+  var settings: List<Text> = [
     "--listen",
     "127.0.0.1:8090",
     "--control",
@@ -19,8 +21,8 @@ fn with_server(scenario: fn()) {
     "20",
     "--max-counters",
     "3",
-    "OPERATORS=ann:{token}",
   ]
+  settings.extend(extra)
   scenarios.run(main, settings: settings, scenario)
 }
 
@@ -254,6 +256,22 @@ test "only an operator can pin or get a report" {
     expect control("report\n") == "refused unauthorized\n"
     expect send("pin views 2") == "" and send("report") == ""
     expect send("get r1 views") == "total r1 0 whole 1\n"
+  })
+}
+
+test "nothing that's sent or logged depends on the token" {
+  // The guesses are close to the first, and nothing like the second.
+  secret = each(token, "zyxwvutsrqponmlkjihgfedcba")
+  with_settings(["OPERATORS=ann:{secret}"], () => {
+    since = checkpoint()
+    for guess in ["0123456789abcdeF", "X123456789abcdef", "0123456789abcde", "ann"] {
+      expect control("auth {guess}\nreport\n") == "refused unauthorized\n"
+    }
+
+    expect control("auth {secret}\npin views 1\nunpin views\nreport\n")
+      == "ok\nok\nok\nsplits 0\nmerges 0\nok\n"
+    expect control("auth {secret}\nauth {secret}\n") == "ok\nrefused malformed\n"
+    expect not since.log_lines().any(line => line.contains(secret[..8]))
   })
 }
 

@@ -8,6 +8,7 @@ import server/listener
 import ./counters { Counters }
 import ./journal { Journal }
 import ./protocol
+import ./stripes { Stripes }
 
 const max_line_size = protocol.max_datagram_size
 
@@ -26,6 +27,10 @@ fn parse_command(line: [u8]) -> Command? {
 
 // Returns the operator's name, if the first line has their token.
 fn sign_in(edit connection: listener.Connection, tokens: config.Tokens) -> Text? {
+  claim if succeeds and result is some(operator) {
+    auth_throttle.verify_token_text(_, _, tokens) returned :valid(operator)
+  }
+
   line = connection.read_line(max_line_size).utf8_lossy()
   outcome: auth_throttle.Outcome<Text> = match line.words().list() {
     ["auth", token] => auth_throttle.verify_token_text(connection.socket, token, tokens)
@@ -49,6 +54,10 @@ pub fn handle_connection(
   tokens: config.Tokens,
   counters: Counters,
 ) {
+  claim before run_command(_, operator, _) { sign_in(_, tokens) returned some(operator) }
+  claim never uses Stripes except [run_command]
+  claim never uses Journal except [run_command]
+
   operator = sign_in(edit connection, tokens) else return
   loop {
     connection.mark_idle()

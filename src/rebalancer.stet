@@ -50,6 +50,11 @@ pub fn run(counters: Counters, policy: Policy) {
   // Ids are forgotten as of a time that has really come.
   claim before Stripes.forget_expired(_, now) { Clock.monotonic returned now }
 
+  // It never pins, so it can't resize a pinned counter either.
+  claim before Counters.resize(_, _, count, cause) {
+    cause is :rate and 1 <= count <= policy.ceiling
+  }
+
   var cooling = Map<Text, Cooling>(), since = Clock.monotonic()
   while tasks.sleep(period) is :woke {
     now = Clock.monotonic()
