@@ -95,6 +95,7 @@ test "counters whose rows overlap keep their own totals" {
   }
 
   expect counters.read("a").total == 64 and counters.read("bb").total == 128
+  expect counters.take_traffic() == Map.of_pairs([("a", 64), ("bb", 64)])
 }
 
 test "when memory is short, resends, reads and merges still work" {

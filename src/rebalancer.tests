@@ -1,3 +1,5 @@
+import cores
+import runtime
 import sim
 import ./protocol { Increment }
 import ./stripes { stripe_count }
@@ -7,8 +9,10 @@ with Stripes = stripes.new(), Journal = journal.new()
 const window = 5s
 const test_policy = Policy { ceiling: 4, split_rate: 20, cool_down: 3s }
 
+fn new_counters() -> Counters { Counters.new(ceiling: 4, id_window: window, max_counters: 2) }
+
 fn with_rebalancer(scenario: concurrent fn(Counters)) {
-  counters = Counters.new(ceiling: 4, id_window: window, max_counters: 2)
+  counters = new_counters()
   tasks.cancel_when(() => scenario(counters), () => run(counters, test_policy))
 }
 
@@ -45,4 +49,74 @@ test "once the traffic stops, every id is freed within a second of its window's 
       expect not ids.any(id => is_in_memory(id))
     }
   })
+}
+
+// Sends that many increments in each second, and returns the number of shards after each.
+fn shard_counts(counters: Counters, rates: [Int]) -> List<Int> {
+  sim.sleep(500ms)
+  var counts = List<Int>()
+  for second, rate in rates {
+    for turn in 0..rate {
+      expect counters.add(view("{second}-{turn}"), core: turn) == :counted
+    }
+
+    sim.sleep(1s)
+    counts.push(counters.read("views").shard_count)
+  }
+
+  counts
+}
+
+test "a counter is split in the second that it passes the rate, up to the ceiling" {
+  with_rebalancer(counters => {
+    expect shard_counts(counters, [20, 20, 21, 40, 41, 500]) == [1, 1, 2, 2, 3, 4]
+  })
+}
+
+test "a merge waits for the whole cool-down, and a busy second starts that again" {
+  with_rebalancer(counters => {
+    expect shard_counts(counters, [80, 0, 0, 31, 0, 0, 0]) == [4, 4, 4, 4, 4, 4, 1]
+  })
+}
+
+// Rebalances once, after an interval in which each name had that many increments.
+fn rebalance_once(counters: Counters, traffic: [(Text, Int)], interval: Duration = 1s) {
+  _ = rebalance(counters, test_policy, Map.of_pairs(copy traffic), interval, Map())
+}
+
+test "a late look at the traffic isn't taken for a higher rate" {
+  counters = new_counters()
+  rebalance_once(counters, [("views", 60), ("likes", 63)], interval: 3s)
+  expect counters.read("views").shard_count == 1 and counters.read("likes").shard_count == 2
+}
+
+test "a pinned counter doesn't hold up the others" {
+  counters = new_counters()
+  _ = counters.resize("views", 1, :pin)
+  rebalance_once(counters, [("views", 80), ("likes", 80)])
+  expect counters.read("views").shard_count == 1 and counters.read("likes").shard_count == 4
+}
+
+test "a split that's refused for memory is made once there's room" {
+  counters = new_counters()
+  expect counters.add(view("r1"), core: 0) == :counted
+  for is_short in [true, false] {
+    runtime.simulate_memory_shortage(is_short)
+    rebalance_once(counters, [("views", 80)])
+    expect counters.read("views")
+      == protocol.Reading { total: 1, shard_count: if is_short { 1 } else { 4 } }
+  }
+}
+
+test "a pin that races with the rebalancer has the last word" {
+  counters = new_counters()
+  _ = simulate(only: [], () => cores.map([true, false], is_operator => {
+    if is_operator {
+      _ = counters.resize("views", 2, :pin)
+    } else {
+      rebalance_once(counters, [("views", 80)])
+    }
+  }))
+
+  expect counters.read("views").shard_count == 2
 }
