@@ -28,6 +28,16 @@ fn Worker.log_overflow(edit self, increment: Increment) {
 }
 
 fn Worker.answer(edit self, request: Request) -> Text {
+  // An increment is only acknowledged with the outcome that it had, and nothing else is counted.
+  claim Counters.add.calls.size == if request is :add(_) { 1 } else { 0 }
+  claim match request {
+    :add(increment) => last Counters.add(_, increment) returned outcome
+      and result == protocol.outcome_reply(increment.id, outcome)
+    :get(id, name) =>
+      last Counters.read(_, name) returned reading and result == protocol.total_reply(id, reading)
+    :malformed(id) => result == protocol.outcome_reply(id, :refused(:malformed))
+  }
+
   match request {
     :add(increment) => {
       outcome = @counters.add(increment, @core)

@@ -128,8 +128,10 @@ test "a later increment of a name has the whole window too" {
 test "an id that comes back with another name or amount is refused" {
   with_server(() => {
     expect send("add r1 views 2") == "ok r1 counted\n"
+    since = checkpoint()
     expect send("add r1 views 3") == "refused r1 id_reused\n"
     expect send("add r1 likes 2") == "refused r1 id_reused\n"
+    expect not since.was_logged("overflow")
     expect send("get r2 views") == "total r2 2 whole 1\n"
     expect send("get r3 likes") == "total r3 0 whole 1\n"
   })
@@ -248,6 +250,34 @@ test "a pin has to be from one to the ceiling" {
   })
 }
 
+test "the ceiling, the cool-down and the window are the ones that were asked for" {
+  settings: List<Text> = [
+    "--max-shards",
+    "2",
+    "--cool-down",
+    "20s",
+    "--id-window",
+    "2m",
+    "OPERATORS=ann:{token}",
+  ]
+  with_settings(settings, () => {
+    expect send("add r1 views 1") == "ok r1 counted\n"
+    expect operate("pin views 3") == "refused bad_count\n"
+
+    // This is enough traffic for three shards.
+    heat("views", client_count: 5)
+    wait(18s)
+    expect send("get r2 views") == "total r2 151 split 2\n"
+    wait(4s)
+    expect send("get r3 views") == "total r3 151 whole 1\n"
+
+    wait(90s)
+    expect send("add r1 views 1") == "ok r1 duplicate\n"
+    wait(5s)
+    expect send("add r1 views 1") == "ok r1 counted\n"
+  })
+}
+
 test "only an operator can pin or get a report" {
   with_server(() => {
     expect control("pin views 2\n") == "refused unauthorized\n"
@@ -273,6 +303,13 @@ test "nothing that's sent or logged depends on the token" {
     expect control("auth {secret}\nauth {secret}\n") == "ok\nrefused malformed\n"
     expect not since.log_lines().any(line => line.contains(secret[..8]))
   })
+}
+
+test "a client that has gone away doesn't stop the server" {
+  // That's how the system reports a reply that couldn't be delivered. It's set before the server
+  // starts, since the test's own client would take it otherwise.
+  Udp.receive.answer_next(:refused)
+  with_server(() => { expect send("get r1 views") == "total r1 0 whole 1\n" })
 }
 
 test "SIGTERM stops the server cleanly" {
