@@ -114,7 +114,8 @@ test "a pin that races with the rebalancer has the last word" {
     if is_operator {
       _ = counters.resize("views", 2, :pin)
     } else {
-      rebalance_once(counters, [("views", 80)])
+      // The pin can come while the first is being split, after the routes were read.
+      rebalance_once(counters, [("likes", 80), ("views", 80)])
     }
   }))
 
