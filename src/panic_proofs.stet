@@ -5,7 +5,7 @@
 // That leaves the check in `Counters.assemble`, which storage_proofs.stet covers. The server runs
 // nothing in this file.
 //
-// `stet prove` may say that these `except` lists aren't needed. Without them the claims are false.
+// `stet prove` may say that `Counters.assemble` needn't be listed. Without it the claims are false.
 part of counters
 
 // All of `add` is too much for one proof. The next two cover what this one leaves out.
