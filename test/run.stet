@@ -199,6 +199,23 @@ fn check_recovery_from_a_flood(port: net.Port) {
   wait_until("room for a new name", () => ask(socket, "add", "late", "likes 1")[0] == "ok")
 }
 
+fn is_split(socket: net.Socket, name: Str) -> Bool { ask(socket, "get", name, name)[3] == "split" }
+
+// Makes thousands of names hot for a moment, which is more than there's room to split.
+fn check_recovery_from_splits(port: net.Port) {
+  socket = connect(port)
+  names = List.filled_by(3000, number => "n{number}")
+  for name in names {
+    for turn in 0..4 {
+      wait_until("an increment", () => ask(socket, "add", "{name}-{turn}", "{name} 1")[0] == "ok")
+    }
+  }
+
+  wait_until("a split", () => names.any(name => is_split(socket, name)))
+  wait_until("every merge", () => not names.any(name => is_split(socket, name)))
+  wait_until("room for a new name", () => ask(socket, "add", "late", "likes 1")[0] == "ok")
+}
+
 fn main() {
   port = settings.port("PORT") else panic("PORT isn't set")
   with_server(
@@ -209,4 +226,9 @@ fn main() {
   with_server(port, ["--split-rate", "20", "--cool-down", "1s"], () => check_rebalancing(port))
   with_server(port, ["--id-window", "1h"], () => check_full_memory(port))
   with_server(port, ["--id-window", "15s"], () => check_recovery_from_a_flood(port))
+  with_server(
+    port,
+    ["--split-rate", "1", "--cool-down", "3s", "--id-window", "1s"],
+    () => check_recovery_from_splits(port),
+  )
 }
