@@ -304,9 +304,13 @@ pub fn Counters.take_traffic(self) -> Map<Text, Int> {
   traffic
 }
 
-// A stripe forgets old ids whenever it looks one up. This frees them once the traffic has stopped.
-pub fn Counters.forget_expired_ids(self, now: MonotonicTime) {
-  for stripe in 0..stripe_count { Stripes.forget_expired(stripe, now) }
+// A stripe forgets old ids whenever it looks one up. This frees them once the traffic has stopped,
+// and gives back the room that ids, splits and pins no longer need.
+pub fn Counters.sweep(self, now: MonotonicTime) {
+  for stripe in 0..stripe_count {
+    Stripes.forget_expired(stripe, now)
+    Stripes.free_spare_room(stripe)
+  }
 }
 
 // No two shards of a counter share a stripe, or its lock.

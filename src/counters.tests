@@ -194,7 +194,7 @@ fn Counters.run(self, step: Step, core: Size) -> Answer {
     }
     :unpin(name) => @unpin(name.name)
     :tick => Ticks.tick()
-    :sweep => @forget_expired_ids(Clock.monotonic())
+    :sweep => @sweep(Clock.monotonic())
   }
 
   :done

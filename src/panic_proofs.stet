@@ -82,5 +82,5 @@ pub fn sweep_never_panics(counters: Counters, take state: List<Stripe>, now: Mon
   proved require state.size == stripe_count
   claim never panics
 
-  with Stripes = state { counters.forget_expired_ids(now) }
+  with Stripes = state { counters.sweep(now) }
 }

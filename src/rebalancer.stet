@@ -62,6 +62,6 @@ pub fn run(counters: Counters, policy: Policy) {
     traffic = counters.take_traffic()
     Journal.add_traffic(traffic, interval)
     cooling = rebalance(counters, policy, traffic, interval, cooling)
-    counters.forget_expired_ids(now)
+    counters.sweep(now)
   }
 }

@@ -1,4 +1,5 @@
 // Remembers the increments that were counted, so that one that's sent again isn't counted again.
+import ./peak { Peak }
 import ./protocol { Increment, Outcome }
 
 pub data Receipt { name: Text, amount: u64, expires: MonotonicTime }
@@ -6,9 +7,7 @@ pub data Receipt { name: Text, amount: u64, expires: MonotonicTime }
 pub type Receipts {
   pub readonly by_id: Map<Text, Receipt> = Map(),
   oldest_first: Deque<Text> = Deque(),
-
-  // The most ids that the two have held since they were last shrunk.
-  peak_size: Size = 0,
+  peak: Peak = Peak.new(),
 }
   // The queue has each remembered id once, and no others. One that it lacked would never be freed.
   claim every id: Text {
@@ -49,7 +48,7 @@ pub fn Receipts.remember(edit self, increment: Increment, expires: MonotonicTime
 
   @by_id[increment.id] = Receipt { name: increment.name, amount: increment.amount, expires }
   @oldest_first.push_back(increment.id)
-  @peak_size = max(@peak_size, @by_id.size)
+  @peak.note(@by_id.size)
 }
 
 // No id has been forgotten within its window, and no receipt has been added or changed.
@@ -70,13 +69,10 @@ pub fn Receipts.forget_expired(edit self, now: MonotonicTime) {
   }
 }
 
-// Forgetting an id leaves its room allocated. After a flood, that room alone could keep the memory
-// too full for a new name, for good.
 pub fn Receipts.free_spare_room(edit self) {
   claim @by_id == old @by_id
 
-  if @by_id.size >= @peak_size.ceil_div(4) { return }
+  if not @peak.try_reset(@by_id.size) { return }
   @by_id.shrink_to_fit()
   @oldest_first.shrink_to_fit()
-  @peak_size = @by_id.size
 }

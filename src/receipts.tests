@@ -39,7 +39,7 @@ test "the ids that outlast a flood are kept, and still expire, once its room is 
 
   receipts.forget_expired(start + 96s)
   receipts.free_spare_room()
-  expect receipts.peak_size == 3 and receipts.by_id.keys().sorted() == ["r97", "r98", "r99"]
+  expect receipts.peak.size == 3 and receipts.by_id.keys().sorted() == ["r97", "r98", "r99"]
   receipts.forget_expired(start + 98s)
   expect receipts.by_id.keys() == ["r99"]
 }

@@ -16,6 +16,7 @@ Unlocked is Stripes {
     recall,
     remember,
     forget_expired,
+    free_spare_room,
     try_admit
 
   fn shard(self, stripe: Int, name: Str) -> Shard? { @stripes[stripe].shard(stripe, name) }

@@ -1,4 +1,5 @@
 // The state that the cores share. It's divided into stripes, each with a lock of its own.
+import ./peak { Peak }
 import ./protocol { Increment, Outcome }
 import ./receipts { Receipts }
 import ./shards { Shard, ShardCount }
@@ -19,6 +20,7 @@ pub locked port Stripes = Stripe {
   recall,
   remember,
   forget_expired,
+  free_spare_room,
   try_admit,
 }
 
@@ -27,10 +29,12 @@ pub data Route { shard_count: ShardCount = 1, is_pinned: Bool = false }
 
 pub type Stripe {
   shards: Map<Text, Shard> = Map(),
+  shards_peak: Peak = Peak.new(),
 
   // Every stripe has the same routes, so that no one lock is in the way of a hot counter. The
   // default route isn't stored.
   routes: Map<Text, Route> = Map(),
+  routes_peak: Peak = Peak.new(),
 
   // How many increments each name has had in this stripe since the rebalancer last looked.
   traffic: Map<Text, Int> = Map(),
@@ -41,7 +45,7 @@ pub type Stripe {
 }
   claim every method except [set_shard, try_add] { @shards == old @shards }
   claim every method except [set_route] { @routes == old @routes }
-  claim every method except [recall, remember, forget_expired] {
+  claim every method except [recall, remember, forget_expired, free_spare_room] {
     identical(@receipts, old @receipts)
   }
 
@@ -51,6 +55,7 @@ pub fn Stripe.shard(self, _stripe: Int, name: Str) -> Shard? { @shards.get(name)
 
 pub fn Stripe.set_shard(edit self, _stripe: Int, name: Str, shard: Shard?) {
   if shard is some(kept) { @shards[name] = kept } else { @shards.swap_remove(name) }
+  @shards_peak.note(@shards.size)
 }
 
 // Returns false if the counter has no shard here, or if that shard lacks room.
@@ -68,6 +73,7 @@ fn Stripe.set_route(edit self, _stripe: Int, name: Str, route: Route) {
   }
 
   if route == Route {} { @routes.swap_remove(name) } else { @routes[name] = route }
+  @routes_peak.note(@routes.size)
 }
 
 fn Stripe.routes(self, _stripe: Int) -> Map<Text, Route> { @routes }
@@ -103,7 +109,14 @@ fn Stripe.forget_expired(edit self, _stripe: Int, now: MonotonicTime) {
   claim @receipts.is_left_of(old @receipts, now)
 
   @receipts.forget_expired(now)
+}
+
+fn Stripe.free_spare_room(edit self, _stripe: Int) {
+  claim @receipts.by_id == old @receipts.by_id
+
   @receipts.free_spare_room()
+  if @shards_peak.try_reset(@shards.size) { @shards.shrink_to_fit() }
+  if @routes_peak.try_reset(@routes.size) { @routes.shrink_to_fit() }
 }
 
 // Counts a new counter, unless there are too many.

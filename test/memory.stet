@@ -19,7 +19,7 @@ fn count(counters: Counters, id: Str, name: Str) {
 // Does what the rebalancer would, once every id's window has ended.
 fn settle(counters: Counters) {
   _ = counters.take_traffic()
-  counters.forget_expired_ids(Clock.monotonic() + 1h)
+  counters.sweep(Clock.monotonic() + 1h)
 }
 
 // Each way to make the stripes hold more for a time, without making a counter.
