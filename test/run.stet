@@ -216,6 +216,34 @@ fn check_recovery_from_splits(port: net.Port) {
   wait_until("room for a new name", () => ask(socket, "add", "late", "likes 1")[0] == "ok")
 }
 
+// Pins one name after another, until that's refused for lack of room.
+fn pin_until_full(port: net.Port, names: [Text], shard_count: Int) {
+  connection = net.connect("127.0.0.1", port)
+  var reader = streams.LineReader.new(4096)
+  for command in ["auth {token}"] + names.map(name => "pin {name} {shard_count}") {
+    connection.add("{command}\n")
+    if not connection.next_line(edit reader) { panic("the control connection was closed") }
+    reply = reader.line().utf8_lossy()
+    if reply == "refused full" { return }
+    if reply != "ok" { panic("a pin got {reply}") }
+  }
+
+  panic("the pins never filled the memory")
+}
+
+// However many counters are pinned, clients can still count, and operators can undo it.
+fn check_room_after_pins(port: net.Port) {
+  socket = connect(port)
+  names = List.filled_by(9000, number => "n{number}")
+  for number, name in names {
+    if ask(socket, "add", "{number}", "{name} 1")[0] != "ok" { panic("a name was refused") }
+  }
+
+  pin_until_full(port, names, 1) catch e { panic("pinning: {e}") }
+  if ask(socket, "add", "late", "{names[0]} 1")[0] != "ok" { panic("an increment was refused") }
+  _ = operate(port, "unpin {names[0]}")
+}
+
 fn main() {
   port = settings.port("PORT") else panic("PORT isn't set")
   with_server(
@@ -231,4 +259,5 @@ fn main() {
     ["--split-rate", "1", "--cool-down", "3s", "--id-window", "1s"],
     () => check_recovery_from_splits(port),
   )
+  with_server(port, ["--id-window", "1s"], () => check_room_after_pins(port))
 }
