@@ -245,6 +245,15 @@ pub fn Counters.resize(self, name: Str, count: Int, cause: Cause) -> Change fail
   claim Counters.scatter.calls.size == if succeeds { 1 } else { 0 }
   claim reroute.calls.size == if succeeds { 1 } else { 0 }
 
+  // Nothing more is stored, be it a shard or a route, without asking whether there's memory for it.
+  claim before Counters.scatter(_, _, _, stored) {
+    last Counters.gather(self, _, name) returned found
+      and last Stripes.route(0, name) returned was
+      and if stored.shards.size > found.shards.size or (cause is :pin and was == Route {}) {
+        config.has_memory_for_growth returned true
+      }
+  }
+
   // It's refused for just these reasons.
   claim last Stripes.route(0, name) returned route
     and (fails :pinned) == (route.is_pinned and cause is :rate)

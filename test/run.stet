@@ -231,16 +231,25 @@ fn pin_until_full(port: net.Port, names: [Text], shard_count: Int) {
   panic("the pins never filled the memory")
 }
 
-// However many counters are pinned, clients can still count, and operators can undo it.
-fn check_room_after_pins(port: net.Port) {
+// However many counters are pinned, there's room for thousands of ids, and an operator can undo it.
+fn check_room_after_pins(port: net.Port, name_size: Int, shard_count: Int) {
+  Log.line("pinning names of {name_size} bytes at {shard_count} shards")
   socket = connect(port)
-  names = List.filled_by(9000, number => "n{number}")
-  for number, name in names {
+  names = List.filled_by(1_800_000 / (name_size + 200), number => number.zero_pad(name_size))
+  for number, name in ["views"] + names {
     if ask(socket, "add", "{number}", "{name} 1")[0] != "ok" { panic("a name was refused") }
   }
 
-  pin_until_full(port, names, 1) catch e { panic("pinning: {e}") }
-  if ask(socket, "add", "late", "{names[0]} 1")[0] != "ok" { panic("an increment was refused") }
+  _ = tasks.sleep(1.1s)  // By now the report has its own copy of each name.
+  pin_until_full(port, names, shard_count) catch e { panic("pinning: {e}") }
+  for turn in 0..5000 {
+    if ask(socket, "add", "v{turn}", "views 1")[0] != "ok" { panic("increment {turn} was refused") }
+  }
+
+  if operate(port, "report").count(line => line.starts_with("shards")) < 50 {
+    panic("pins were refused while there was room")
+  }
+
   _ = operate(port, "unpin {names[0]}")
 }
 
@@ -259,5 +268,15 @@ fn main() {
     ["--split-rate", "1", "--cool-down", "3s", "--id-window", "1s"],
     () => check_recovery_from_splits(port),
   )
-  with_server(port, ["--id-window", "1s"], () => check_room_after_pins(port))
+
+  // Short names take their room in tables, which double, and long ones take it bit by bit.
+  for name_size in [4 + Random.below(30), 1024 - Random.below(990)] {
+    for shard_count in [1, 2 + Random.below(63)] {
+      with_server(
+        port,
+        ["--max-shards", "64", "--id-window", "1h"],
+        () => check_room_after_pins(port, name_size, shard_count),
+      )
+    }
+  }
 }
