@@ -21,6 +21,6 @@
 - A datagram gets no reply if it's over 2,048 bytes, or doesn't start with `add` or `get` and a valid id.
 - Rates are measured each second, in increments that were counted, whatever their amounts.
 - A split goes straight to the fewest shards that keep each within the split rate, up to the ceiling. A merge needs fewer shards to have been enough, at half of that rate, for the whole cool-down.
-- New names are refused once half of the memory limit is in use. At 70%, so are new increments and splits, until ids expire. Resends, reads and merges still work. The room that a flood of ids, splits or pins took is given back once three quarters of them are gone.
+- New names are refused once half of the memory limit is in use. A split, or a pin that adds shards or is on a whole counter that had none, is refused if it might take memory past 60%. At 70%, new increments are refused. Resends, reads, merges and unpins still work. The room that a flood of ids, splits or pins took is given back once three quarters of them are gone.
 - Each core logs up to 100 overflows at once, and then 10 a second. Its next such line says how many it left out.
 - A wrong token, a malformed command or a minute's silence closes an operator's connection.

@@ -16,6 +16,10 @@ import ./stripes { Route, Stripe, Stripes, stripe_count }
 // there would be no room for request ids, and every increment would be refused from then on.
 const max_memory_percent_for_new_names = 50
 
+// A pin may last for good too, and a split is no use if it leaves no room for increments, which are
+// refused at 70%.
+const max_memory_percent_for_resizes = 60
+
 // Knows which stripes to use. The counters themselves are behind the Stripes port.
 pub type Counters {
   hasher: cores.Stripes,
@@ -245,12 +249,13 @@ pub fn Counters.resize(self, name: Str, count: Int, cause: Cause) -> Change fail
   claim Counters.scatter.calls.size == if succeeds { 1 } else { 0 }
   claim reroute.calls.size == if succeeds { 1 } else { 0 }
 
-  // Nothing more is stored, be it a shard or a route, without asking whether there's memory for it.
+  // Nothing more is stored, be it a shard or a route, unless it leaves room for increments.
   claim before Counters.scatter(_, _, _, stored) {
     last Counters.gather(self, _, name) returned found
       and last Stripes.route(0, name) returned was
       and if stored.shards.size > found.shards.size or (cause is :pin and was == Route {}) {
-        config.has_memory_for_growth returned true
+        last Stripes.pages_to_grow(_, name, _) returned pages
+          and serving.lasts_past(60, pages) returned false
       }
   }
 
@@ -260,9 +265,10 @@ pub fn Counters.resize(self, name: Str, count: Int, cause: Cause) -> Change fail
   claim fails :pinned or (fails :bad_count) == not (1 <= count <= @ceiling)
   claim if fails :full {
     Counters.try_admit returned false
-      or (config.has_memory_for_growth returned false
+      or (serving.lasts_past(60, _) returned true
         and last Counters.gather returned found
-        and count > found.shards.size)
+        and last Stripes.route(0, name) returned was
+        and (count > found.shards.size or (cause is :pin and was == Route {})))
   }
 
   claim if succeeds {
@@ -271,13 +277,20 @@ pub fn Counters.resize(self, name: Str, count: Int, cause: Cause) -> Change fail
   }
 
   row = @row(name)
-  has_memory = config.has_memory_for_growth()
   atomic Stripes {
-    if Stripes.route(0, name).is_pinned and cause is not :pin { fail :pinned }
+    route = Stripes.route(0, name)
+    if route.is_pinned and cause is not :pin { fail :pinned }
     var counter = @gather(row, name)
     from = counter.shards.size
     if not counter.try_resize(count) { fail :bad_count }
-    if (count > from and not has_memory) or not @try_admit(row, name) { fail :full }
+
+    // Even a pin of one shard takes memory, for a route in every stripe.
+    if count > from or (cause is :pin and route == Route {}) {
+      pages = Stripes.pages_to_grow(0, name, max(count - from, 0))
+      if serving.lasts_past(max_memory_percent_for_resizes, pages) { fail :full }
+    }
+
+    if not @try_admit(row, name) { fail :full }
     @scatter(row, name, counter)
     reroute(name, Route { shard_count: counter.shards.size, is_pinned: cause is :pin })
     Change { name, from, to: counter.shards.size, total: counter.total(), cause }

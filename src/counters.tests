@@ -114,6 +114,20 @@ test "when memory is short, resends, reads and merges still work" {
   expect counters.add(views("r2", 1), core: 0) == :counted
 }
 
+test "when memory is short, a pin is refused just if it would store more" {
+  counters = new_counters()
+  _ = counters.resize("views", 3, :rate)
+  _ = counters.resize("likes", 1, :rate)
+
+  runtime.simulate_memory_shortage(true)
+  expect counters.resize("likes", 1, :pin) fails :full
+  expect counters.resize("views", 4, :pin) fails :full
+  expect counters.routes() == Map.of_pairs([("views", Route { shard_count: 3 })])
+  for count in [3, 2, 1, 1] { expect counters.resize("views", count, :pin).to == count }
+  counters.unpin("views")
+  expect counters.routes().is_empty()
+}
+
 test "when memory is short, an id is still remembered for exactly its window" {
   counters = new_counters()
   expect counters.add(views("r1", 5), core: 0) == :counted

@@ -17,6 +17,7 @@ Unlocked is Stripes {
     remember,
     forget_expired,
     free_spare_room,
+    pages_to_grow,
     try_admit
 
   fn shard(self, stripe: Int, name: Str) -> Shard? { @stripes[stripe].shard(stripe, name) }

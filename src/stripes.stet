@@ -21,11 +21,14 @@ pub locked port Stripes = Stripe {
   remember,
   forget_expired,
   free_spare_room,
+  pages_to_grow,
   try_admit,
 }
 
 // How many shards a counter's increments have to choose from, and whether an operator fixed that.
 pub data Route { shard_count: ShardCount = 1, is_pinned: Bool = false }
+
+type ExtraShards = Int where 0 <= it < shards.max_shards
 
 pub type Stripe {
   shards: Map<Text, Shard> = Map(),
@@ -117,6 +120,20 @@ fn Stripe.free_spare_room(edit self, _stripe: Int) {
   @receipts.free_spare_room()
   if @shards_peak.try_reset(@shards.size) { @shards.shrink_to_fit() }
   if @routes_peak.try_reset(@routes.size) { @routes.shrink_to_fit() }
+}
+
+// The most that one more entry can add to a table of that size, in pages of 4 KB. A table that's
+// full doubles, which takes under 128 bytes for each entry.
+fn pages_to_insert(table_size: Size, name: Str) -> Int {
+  table_size.ceil_div(32) + name.size.ceil_div(4096)
+}
+
+// About the most memory that a route and some more shards can take, in all the stripes together.
+// This one stands for the others, since they have the same routes and about as many shards.
+fn Stripe.pages_to_grow(self, _stripe: Int, name: Str, more_shards: ExtraShards) -> Int {
+  more_routes = if @routes.has(name) { 0 } else { stripe_count }
+  more_routes * pages_to_insert(@routes.size, name)
+    + more_shards * pages_to_insert(@shards.size, name)
 }
 
 // Counts a new counter, unless there are too many.
