@@ -299,6 +299,7 @@ pub fn Counters.resize(self, name: Str, count: Int, cause: Cause) -> Change fail
 
 // The counter keeps its shards until its rate calls for a change.
 pub fn Counters.unpin(self, name: Str) {
+  claim reroute.calls.size == 1
   claim before reroute(routed, route) {
     last Stripes.route(0, name) returned was
       and routed == name

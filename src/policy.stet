@@ -46,6 +46,11 @@ pub fn Policy.plan(
     next.duration == cooling.duration + interval and next.peak_rate == max(rate, cooling.peak_rate)
   }
 
+  // While fewer shards would do, the cool-down goes on. Starting it again would put off the merge.
+  claim if current > 1 and 2 * max(rate, cooling.peak_rate) <= (current - 1) * @split_rate {
+    result is not :keep
+  }
+
   // A split counter that has been cool for long enough is made whole.
   claim if current > 1
       and 2 * max(rate, cooling.peak_rate) <= @split_rate
