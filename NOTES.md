@@ -4,6 +4,9 @@
 - **Should totals survive a restart?** SPEC.md doesn't mention saving. Everything is in memory, so a restart forgets totals, request ids and pins, and the rules below hold within one run.
 - **What if an id comes back with another name or amount?** SPEC.md has a repeated id acknowledged, and also has every acknowledged increment in the total. Both can't hold there, so that request is refused, and isn't counted.
 - **Is the 64-bit limit signed?** It's taken as unsigned, 18,446,744,073,709,551,615, and no amount is negative.
+- **Should a name ever be removed?** None is, and clients don't sign in. So one client can use up the default million names in about 5 seconds, and every new name is then refused until a restart. The alternatives are an operator's command to delete a counter, or a quota for each sender.
+- **Should each client have its own request ids?** They share them. If two clients both number their requests from 1, the second `add 1 views 1` is acknowledged as a duplicate, and isn't counted. Ids could be kept apart by the sender's address, but then a resend from a new address would count twice.
+- **May the report of the busiest names be approximate?** It's exact, so it keeps a copy of each name that was used in the last minute or two. Where the counters nearly fill their half of the memory and most are in use, those copies get increments refused as `full`. Keeping only the likely leaders would end that.
 
 ## Rules that must always hold
 1. A total is the sum of every increment acknowledged before it was read, even in the middle of a split or a merge. It may also hold increments whose acknowledgments are still on their way, or were lost.
@@ -12,6 +15,7 @@
 4. A split or a merge never changes a total.
 5. A total never wraps. An increment is refused for overflow only if the whole total would pass the limit, and a refused increment changes no total.
 6. A pinned counter keeps its number of shards until an operator says otherwise, and only an operator can pin one.
+7. Counters, splits and pins always leave memory for increments and for operators' commands.
 
 ## Other rules that a user would notice
 - All clients and counters share one space of request ids. A `get`'s id is only echoed.
@@ -21,6 +25,8 @@
 - A datagram gets no reply if it's over 2,048 bytes, or doesn't start with `add` or `get` and a valid id.
 - Rates are measured each second, in increments that were counted, whatever their amounts.
 - A split goes straight to the fewest shards that keep each within the split rate, up to the ceiling. A merge needs fewer shards to have been enough, at half of that rate, for the whole cool-down.
-- New names are refused once half of the memory limit is in use. A split, or a pin that adds shards or is on a whole counter that had none, is refused if it might take memory past 60%. At 70%, new increments are refused. Resends, reads, merges and unpins still work. The room that a flood of ids, splits or pins took is given back once three quarters of them are gone.
+- New names are refused once half of the memory limit is in use, and new increments at 70%. Resends, reads, merges and unpins still work.
+- A split is refused if it might take memory past 60%, allowing for tables that double. So is a pin that adds shards, or that pins a whole counter which wasn't pinned.
+- The room that a flood of ids, splits or pins took is given back once three quarters of them are gone.
 - Each core logs up to 100 overflows at once, and then 10 a second. Its next such line says how many it left out.
 - A wrong token, a malformed command or a minute's silence closes an operator's connection.
