@@ -1,11 +1,6 @@
 # Notes
 
 ## Open questions about the spec
-- **Should totals survive a restart?** SPEC.md doesn't mention saving. Everything is in memory, so a restart forgets totals, request ids and pins, and the rules below hold within one run.
-- **What if an id comes back with another name or amount?** SPEC.md has a repeated id acknowledged, and also has every acknowledged increment in the total. Both can't hold there, so that request is refused, and isn't counted.
-- **Is the 64-bit limit signed?** It's taken as unsigned, 18,446,744,073,709,551,615, and no amount is negative.
-- **Should a name ever be removed?** None is, and clients don't sign in. So one client can use up the default million names in about 5 seconds, and every new name is then refused until a restart. The alternatives are an operator's command to delete a counter, or a quota for each sender.
-- **Should each client have its own request ids?** They share them. If two clients both number their requests from 1, the second `add 1 views 1` is acknowledged as a duplicate, and isn't counted. Ids could be kept apart by the sender's address, but then a resend from a new address would count twice.
 - **May the report of the busiest names be approximate?** It's exact, so it keeps a copy of each name that was used in the last minute or two. Where the counters nearly fill their half of the memory and most are in use, those copies get increments refused as `full`. Keeping only the likely leaders would end that.
 
 ## Rules that must always hold
@@ -18,7 +13,10 @@
 7. Counters, splits and pins always leave memory for increments and for operators' commands.
 
 ## Other rules that a user would notice
+- A restart forgets totals, request ids and pins, so the rules above hold within one run.
+- The limit on a total is unsigned, 18,446,744,073,709,551,615, and no amount is negative.
 - All clients and counters share one space of request ids. A `get`'s id is only echoed.
+- An id that comes back within its window with another name or amount is refused, and isn't counted.
 - An id's window starts when it's counted, and a resend doesn't extend it. After the window, the same datagram counts again.
 - A refused id isn't remembered. So after `full`, another copy of that datagram may be counted, and is then acknowledged.
 - A name that has never been used reads as 0. An `add` or a `pin` makes its counter, and counters are never removed.
