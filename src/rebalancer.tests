@@ -79,6 +79,16 @@ test "a merge waits for the whole cool-down, and a busy second starts that again
   })
 }
 
+test "a rate includes what was counted by shards that have since been merged" {
+  with_rebalancer(counters => {
+    _ = counters.resize("views", 4, :rate)
+    for turn in 0..61 { expect counters.add(view("r{turn}"), core: turn) == :counted }
+    _ = counters.resize("views", each(1, 2, 3), :rate)
+    sim.sleep(1.5s)
+    expect counters.read("views").shard_count == 4
+  })
+}
+
 // Rebalances once, after an interval in which each name had that many increments.
 fn rebalance_once(counters: Counters, traffic: [(Text, Int)], interval: Duration = 1s) {
   _ = rebalance(counters, test_policy, Map.of_pairs(copy traffic), interval, Map())
