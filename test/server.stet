@@ -6,13 +6,20 @@ import tasks
 
 pub const token = "0123456789abcdef"
 
-// Sends a request until it's answered, as a client should, and returns the reply's words.
-pub fn ask(socket: net.Socket, verb: Str, id: Str, operands: Str) -> List<Text> {
+// Sends a request until it's answered, as a client should, and returns the reply's words. With a
+// short id window, a resend could count twice, so such a caller waits longer before one.
+pub fn ask(
+  socket: net.Socket,
+  verb: Str,
+  id: Str,
+  operands: Str,
+  patience: Duration = 1s,
+) -> List<Text> {
   for _ in 0..20 {
     _ = Udp.write(socket, "{verb} {id} {operands}")
     loop {
       var reply = List<u8>()
-      if tasks.limit_waits(1s, () => Udp.receive(socket, edit reply, 2048)) is not :ok(_, _) {
+      if tasks.limit_waits(patience, () => Udp.receive(socket, edit reply, 2048)) is not :ok(_, _) {
         break
       }
 

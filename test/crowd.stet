@@ -1,0 +1,108 @@
+// Checks that the built server keeps counting once the counters have filled their share of the
+// memory, and all of them are in use. slow/crowd.stet keeps that up for minutes.
+import net
+import settings
+import tasks
+import ./server { ask, connect, operate, with_server }
+
+fn add_names_until_full(port: net.Port, edit names: List<Text>, name_size: Int) {
+  socket = connect(port)
+  loop {
+    name = names.size.zero_pad(name_size)
+    reply = ask(socket, "add", "new{names.size}", "{name} 1", patience: 30s)
+    if reply[2] == "full" { return }
+    if reply[2] != "counted" { panic("a new name got {reply}") }
+    names.push(name)
+  }
+}
+
+// Makes about as many counters as the server will ever accept, and returns their names. Each has a
+// total of 1. The first refusal comes early, since the new names' ids take room for a while too.
+pub fn fill(port: net.Port, name_size: Int) -> List<Text> {
+  var names = List<Text>()
+  loop {
+    before = names.size
+    add_names_until_full(port, edit names, name_size)
+    if names.size - before <= before / 20 { break }
+    _ = tasks.sleep(2s)
+  }
+
+  if names.size < 3000 {
+    panic("only {names.size} names of {name_size} bytes were accepted")
+  }
+
+  names
+}
+
+// Adds 1 to each name in turn, at that many increments a second. Each has to be counted.
+fn keep_adding(port: net.Port, id_prefix: Str, names: [Text], rate: Int, seconds: Int) {
+  socket = connect(port)
+  start = Clock.monotonic()
+  for turn in 0..rate * seconds {
+    early = start + turn * 1s / rate - Clock.monotonic()
+    if early > 0s { _ = tasks.sleep(early) }
+    name = names[turn % names.size]
+    reply = ask(socket, "add", "{id_prefix}{turn}", "{name} 1", patience: 30s)
+    if reply[2] != "counted" {
+      panic("with {names.size} names of {name.size} bytes, second {turn / rate} had {reply}")
+    }
+  }
+}
+
+fn busy_names(port: net.Port) -> List<Text> {
+  operate(port, "report").filter_map(line => copy (try line.strip_prefix("busy ")).cut(' ').0)
+}
+
+// Makes the first name hot for five seconds.
+fn heat(port: net.Port, names: [Text], rate: Int) {
+  keep_adding(port, "hot", names[..1], rate, seconds: 5)
+  _ = tasks.sleep(2s)
+  if busy_names(port)[0] != names[0] { panic("the hot name isn't first in the report") }
+}
+
+// Uses all the names, while an operator asks for reports, and then checks every total. With a
+// `hot_rate`, the first name has that many more increments a second, near the end.
+pub fn check_counting(port: net.Port, names: [Text], rate: Int, seconds: Int, hot_rate: Int = 0) {
+  _ = tasks.all(
+    () => keep_adding(port, "r", names, rate, seconds),
+    () => for _ in 0..seconds / 2 {
+      _ = tasks.sleep(2s)
+      if busy_names(port).size != 10 { panic("the report lacks busy names") }
+    },
+    () => if hot_rate > 0 {
+      _ = tasks.sleep((seconds - 7) * 1s)
+      heat(port, names, hot_rate)
+    },
+  )
+
+  socket = connect(port)
+  for index, name in names {
+    turns = (rate * seconds - index).ceil_div(names.size)
+    expected = 1 + turns + if index == 0 { 5 * hot_rate } else { 0 }
+    total = ask(socket, "get", "g{index}", name)[2]
+    if total != "{expected}" { panic("name {index} has {total}, and not {expected}") }
+  }
+}
+
+pub fn check_a_hot_name_in_a_crowd(port: net.Port, seconds: Int) {
+  with_server(
+    port,
+    ["--id-window", "1s", "--split-rate", "100", "--cool-down", "2s"],
+    () => check_counting(port, fill(port, 20), rate: 4000, seconds, hot_rate: 1000),
+    memory: "40MB",
+  )
+}
+
+fn main() {
+  port = settings.port("PORT") else panic("PORT isn't set")
+
+  // Every name is used each second. The window is so short that ids take almost no room.
+  for name_size in [1024, 200] {
+    with_server(port, ["--id-window", "1ms"], () => {
+      names = fill(port, name_size)
+      check_counting(port, names, rate: names.size, seconds: 3)
+    })
+  }
+
+  check_a_hot_name_in_a_crowd(port, seconds: 7)
+}
