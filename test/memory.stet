@@ -2,12 +2,19 @@
 import runtime
 import tasks
 import /src/counters { Counters }
+import /src/journal { Journal }
+import /src/policy { Policy }
 import /src/protocol { Increment }
+import /src/rebalancer
 import /src/stripes { Stripes }
+
+fn memory_now() -> Int {
+  runtime.read(:memory_long_lived) else panic("the runtime knows its memory")
+}
 
 fn memory() -> Int {
   _ = tasks.sleep(500ms)  // The runtime takes a moment to notice what has been freed.
-  runtime.read(:memory_long_lived) else panic("the runtime knows its memory")
+  memory_now()
 }
 
 fn count(counters: Counters, id: Str, name: Str) {
@@ -59,7 +66,58 @@ fn check_recovery(flood: Flood, shard_count: Int) {
   panic("{flood} of {names.size} names, in {shard_count} shards, kept {kept} of {taken} bytes")
 }
 
+// A second passes as a minute, so that each of the rebalancer's looks moves the report's period on.
+type FastClock { start: MonotonicTime }
+
+FastClock is Clock {
+  forward now, monotonic_micros
+  fn monotonic(self) -> MonotonicTime { @start + (Clock.monotonic() - @start) * 60 }
+}
+
+// Uses every name over and over for a few seconds, and returns the most memory that was in use.
+fn peak_while_using(counters: Counters, names: [Text]) -> Int {
+  var peak = 0
+  for round in 0..8 {
+    for number, name in names { count(counters, "{round}-{number}", name) }
+    _ = tasks.sleep(300ms)
+    peak = max(peak, memory_now())
+  }
+
+  peak
+}
+
+// A counter takes its room when it's accepted. However it's used afterward, only its ids take more,
+// and here those expire at once. A twentieth of the counters' own memory is allowed for noise.
+fn check_use_takes_no_room(name_size: Int, shard_count: Int) {
+  counters = Counters.new(ceiling: 64, id_window: 1ms, max_counters: 1_000_000)
+  policy = Policy { ceiling: 64, split_rate: 1000, cool_down: 1h }
+  name_count = 30_000_000 / (name_size + 150) / if shard_count > 1 { 64 } else { 1 }
+  names = List.filled_by(name_count, number => number.zero_pad(name_size))
+
+  empty = memory()
+  for name in names { _ = counters.resize(name, shard_count, :rate) }
+  accepted = memory()
+
+  peak = with Clock = FastClock { start: Clock.monotonic() }, Journal = journal.new() {
+    tasks.cancel_when(
+      () => peak_while_using(counters, names),
+      () => rebalancer.run(counters, policy),
+    )
+  }
+
+  if peak - accepted > (accepted - empty) / 20 {
+    taken = "took {accepted - empty} bytes, and {peak - accepted} more in use"
+    panic("{name_count} names of {name_size} bytes, in {shard_count} shards, {taken}")
+  }
+}
+
 fn main() {
+  for name_size in [6 + Random.below(60), 1024 - Random.below(958)] {
+    for shard_count in [1, 2 + Random.below(63)] {
+      with Stripes = stripes.new() { check_use_takes_no_room(name_size, shard_count) }
+    }
+  }
+
   for flood in Flood.all {
     for shard_count in [2 + Random.below(62), 64] {
       with Stripes = stripes.new() { check_recovery(flood, shard_count) }
