@@ -11,6 +11,7 @@ import server/config
 import ./protocol { Increment, Outcome, Reading }
 import ./shards { Counter, Shard, ShardCount }
 import ./stripes { Route, Stripe, Stripes, stripe_count }
+import ./traffic { Busy, Traffic }
 
 // Counters are never freed, so they stop well short of the memory limit. If they could fill it,
 // there would be no room for request ids, and every increment would be refused from then on.
@@ -80,10 +81,24 @@ fn Counters.assemble(self, take found: List<Shard>) -> Counter {
   if found.is_empty() { Counter.new(@ceiling) } else { Counter.of(found, @ceiling) }
 }
 
-fn Counters.scatter(self, row: [StripeIndex], name: Str, counter: Counter) {
+// `more` is added to the first shard's traffic.
+fn Counters.scatter(self, row: [StripeIndex], name: Str, counter: Counter, more: Traffic) {
   proved require @is_row(row, name) and counter.ceiling == @ceiling
 
-  for index, stripe in row { Stripes.set_shard(stripe, name, counter.shards.get(index)) }
+  for index, stripe in row {
+    added = if index == 0 { more } else { Traffic {} }
+    Stripes.set_shard(stripe, name, counter.shards.get(index), added)
+  }
+}
+
+// Adds up the traffic of the name's shards in those stripes.
+fn traffic_in(part_of_row: [StripeIndex], name: Str) -> Traffic {
+  var sum = Traffic {}
+  for stripe in part_of_row {
+    if Stripes.traffic_of(stripe, name) is some(more) { sum.add(more) }
+  }
+
+  sum
 }
 
 // Returns false if the name is new and there's no room for it. Otherwise the caller, which has
@@ -139,7 +154,7 @@ pub fn Counters.add(self, increment: Increment, core: Size) -> Outcome {
       and amount == increment.amount
   }
 
-  claim before Counters.scatter(_, _, name, stored) {
+  claim before Counters.scatter(_, _, name, stored, _) {
     last Counters.gather(self, _, increment.name) returned found
       and name == increment.name
       and stored.total() == found.total() + increment.amount
@@ -178,7 +193,6 @@ fn Counters.add_to_shard(self, increment: Increment, core: Size) -> Outcome? {
     now = Clock.monotonic()
     if Stripes.recall(id_stripe, increment, now) is some(outcome) { return outcome }
     if not Stripes.try_add(shard_stripe, increment.name, increment.amount) { return none }
-    Stripes.count_traffic(shard_stripe, increment.name)
     Stripes.remember(id_stripe, increment, now + @id_window)
   }
 
@@ -194,8 +208,7 @@ fn Counters.add_to_counter(self, increment: Increment) -> Outcome {
     var counter = @gather(row, increment.name)
     if not counter.try_add(increment.amount) { return :refused(:overflow) }
     if not @try_admit(row, increment.name) { return :refused(:full) }
-    @scatter(row, increment.name, counter)
-    Stripes.count_traffic(row[0], increment.name)
+    @scatter(row, increment.name, counter, traffic.one_increment)
     Stripes.remember(id_stripe, increment, now + @id_window)
   }
 
@@ -234,7 +247,7 @@ fn reroute(name: Str, route: Route) {
 // only another pin can resize it, until it's unpinned.
 pub fn Counters.resize(self, name: Str, count: Int, cause: Cause) -> Change fails ResizeError {
   // A split or a merge never changes a total, or touches another counter.
-  claim before Counters.scatter(_, _, stored_name, stored) {
+  claim before Counters.scatter(_, _, stored_name, stored, _) {
     last Counters.gather(self, _, name) returned found
       and stored_name == name
       and stored.total() == found.total()
@@ -250,7 +263,7 @@ pub fn Counters.resize(self, name: Str, count: Int, cause: Cause) -> Change fail
   claim reroute.calls.size == if succeeds { 1 } else { 0 }
 
   // Nothing more is stored, be it a shard or a route, unless it leaves room for increments.
-  claim before Counters.scatter(_, _, _, stored) {
+  claim before Counters.scatter(_, _, _, stored, _) {
     last Counters.gather(self, _, name) returned found
       and last Stripes.route(0, name) returned was
       and if stored.shards.size > found.shards.size or (cause is :pin and was == Route {}) {
@@ -291,7 +304,9 @@ pub fn Counters.resize(self, name: Str, count: Int, cause: Cause) -> Change fail
     }
 
     if not @try_admit(row, name) { fail :full }
-    @scatter(row, name, counter)
+
+    // The traffic of the shards that are merged away still counts, for the rate and the report.
+    @scatter(row, name, counter, traffic_in(row[counter.shards.size..], name))
     reroute(name, Route { shard_count: counter.shards.size, is_pinned: cause is :pin })
     Change { name, from, to: counter.shards.size, total: counter.total(), cause }
   }
@@ -315,16 +330,43 @@ pub fn Counters.unpin(self, name: Str) {
 // Returns the routes of the counters that are split or pinned.
 pub fn Counters.routes(self) -> Map<Text, Route> { Stripes.routes(0) }
 
-// Returns how many increments were counted for each name since the last call.
-pub fn Counters.take_traffic(self) -> Map<Text, Int> {
-  var traffic = Map<Text, Int>()
+// This and the next two functions go a stripe at a time, so that clients hardly wait. A merge moves
+// traffic between stripes, so they have to run on the same thread as the resizes.
+pub fn Counters.end_interval(self, ends_stretch: Bool) {
+  for stripe in 0..stripe_count { Stripes.end_interval(stripe, ends_stretch) }
+}
+
+// Visits each counter that's split or pinned, or that was used in the last whole interval, with
+// the number of its increments then. Only one stripe's names are copied at a time.
+pub fn Counters.each_active(self, visit: fn(Str, Route, Int)) {
+  routes = @routes()
   for stripe in 0..stripe_count {
-    for name, increments in Stripes.take_traffic(stripe) {
-      traffic.get_or_insert(name, 0) += increments
+    for busy in Stripes.latest_traffic(stripe) {
+      if not routes.has(busy.name) { visit(busy.name, Route {}, busy.increments) }
     }
   }
 
-  traffic
+  for name, route in routes { visit(name, route, traffic_in(@row(name), name).latest) }
+}
+
+// Returns the names with the most increments in the current stretch and the previous one.
+pub fn Counters.busiest(self) -> List<Busy> {
+  routes = @routes()
+  var top = List<Busy>()
+
+  // A stripe has only a part of a split counter's traffic. But a name that loses its place to that
+  // part would lose it to the whole too.
+  for stripe in 0..stripe_count {
+    for busy in Stripes.busiest(stripe) {
+      if not routes.has(busy.name) { traffic.rank(edit top, busy.name, busy.increments) }
+    }
+  }
+
+  for name, _ in routes {
+    traffic.rank(edit top, name, traffic_in(@row(name), name).reported())
+  }
+
+  top
 }
 
 // A stripe forgets old ids whenever it looks one up. This frees them once the traffic has stopped,

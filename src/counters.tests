@@ -13,6 +13,14 @@ fn Counters.shard_values(self) -> List<u64> {
   @row("views").filter_map(stripe => Stripes.shard(stripe, "views")?.value)
 }
 
+// Ends an interval, and returns what the rebalancer would be told of it.
+fn Counters.next_traffic(self) -> Map<Text, Int> {
+  @end_interval(ends_stretch: false)
+  var visited = Map<Text, Int>()
+  @each_active((name, _, increments) => { expect visited.put(name, increments) is none })
+  visited
+}
+
 test "each core adds to its own shard of a split counter, and a merge adds them up" {
   counters = new_counters()
   expect counters.add(views("first", 100), core: 3) == :counted
@@ -36,8 +44,10 @@ test "a counter's traffic is what all its shards counted, without resends or ref
   for core in 0..4 { expect counters.add(views("r{core}", 100), core) == :counted }
   expect counters.add(views("r0", 100), core: 1) == :duplicate
   expect counters.add(views("huge", max_total), core: 1) == :refused(:overflow)
-  expect counters.take_traffic() == Map.of_pairs([("views", 5)])
-  expect counters.take_traffic().is_empty()
+  expect counters.next_traffic() == Map.of_pairs([("views", 5)])
+  expect counters.next_traffic() == Map.of_pairs([("views", 0)])
+  _ = counters.resize("views", 1, :rate)
+  expect counters.next_traffic().is_empty()
 }
 
 test "an id is remembered across a split and a merge" {
@@ -95,7 +105,7 @@ test "counters whose rows overlap keep their own totals" {
   }
 
   expect counters.read("a").total == 64 and counters.read("bb").total == 128
-  expect counters.take_traffic() == Map.of_pairs([("a", 64), ("bb", 64)])
+  expect counters.next_traffic() == Map.of_pairs([("a", 64), ("bb", 64)])
 }
 
 test "when memory is short, resends, reads and merges still work" {

@@ -1,25 +1,23 @@
-// Records the splits, the merges and the traffic, for the log and the operators' report.
+// Records the splits, the merges and the report's period, for the log and the operators' report.
 import logging
 import ./counters { Change }
+import ./traffic { Busy }
 
 const listed_changes = 20
-const listed_names = 10
 const stretch_length = 1m
 
-// The cores that serve clients never use this, so a long report doesn't hold them up.
-pub locked port Journal = History { add_change, add_traffic, report }
-
-// How many increments each name had in a stretch of time.
-type Stretch { increments: Map<Text, Int> = Map(), length: Duration = 0s }
+// The cores that serve clients never use this, so writing a long report doesn't hold them up.
+pub locked port Journal = History { add_change, add_interval, report }
 
 pub type History {
   splits: Int = 0,
   merges: Int = 0,
   latest_changes: Deque<(Moment, Change)> = Deque(),
 
-  // The last full stretch is kept too, so that the report isn't empty as a new one begins.
-  previous: Stretch = Stretch {},
-  current: Stretch = Stretch {},
+  // The lengths of the two stretches that the report covers. It has the last full one too, so that
+  // it isn't empty as a new one begins.
+  previous: Duration = 0s,
+  current: Duration = 0s,
 }
 
 pub fn new() -> History { History {} }
@@ -47,44 +45,23 @@ fn History.add_change(edit self, time: Moment, change: Change) {
   if @latest_changes.size > listed_changes { @latest_changes.pop_front() }
 }
 
-fn History.add_traffic(edit self, traffic: Map<Text, Int>, interval: Duration) {
-  for name, increments in traffic { @current.increments.get_or_insert(name, 0) += increments }
-  @current.length += interval
-  if @current.length >= stretch_length { @previous = replace(edit @current, Stretch {}) }
+// Returns true if that interval ends the current stretch.
+fn History.add_interval(edit self, interval: Duration) -> Bool {
+  @current += interval
+  if @current < stretch_length { return false }
+  @previous = replace(edit @current, 0s)
+  true
 }
 
-data Busy { name: Text, increments: Int }
-
-// The busiest name comes first, and a tie goes by name.
-fn rank(edit top: List<Busy>, name: Str, increments: Int) {
-  place = top.partition_point(other => (-other.increments, other.name[..]) < (-increments, name))
-  if place == listed_names { return }
-  top.insert(place, Busy { name, increments })
-  top.truncate(listed_names)
-}
-
-fn History.busiest(self) -> List<Busy> {
-  var top = List<Busy>()
-  for name, increments in @current.increments {
-    rank(edit top, name, increments + (@previous.increments.get(name) else 0))
-  }
-
-  for name, increments in @previous.increments {
-    if not @current.increments.has(name) { rank(edit top, name, increments) }
-  }
-
-  top
-}
-
-fn History.report(self) -> Text {
+fn History.report(self, busiest: [Busy]) -> Text {
   var text = "splits {@splits}\nmerges {@merges}\n"
   for (time, change) in @latest_changes {
     text.add("{kind_of(change)} {change.name} from {change.from} to {change.to}")
     text.add(" by {change.cause.name} at {time}\n")
   }
 
-  seconds = (@previous.length + @current.length).seconds()
-  for busy in @busiest() {
+  seconds = (@previous + @current).seconds()
+  for busy in busiest {
     text.add("busy {busy.name} {busy.increments} in {seconds}s\n")
   }
 

@@ -88,7 +88,7 @@ fn run_command(command: Command, operator: Str, counters: Counters) -> Text {
 
 // The history, and then each counter that's split or pinned now.
 fn report(counters: Counters) -> Text {
-  var text = Journal.report()
+  var text = Journal.report(counters.busiest())
   routes = counters.routes()
   for name in routes.keys().sorted() {
     route = routes[name]

@@ -3,7 +3,7 @@ import tasks
 import ./counters { Counters }
 import ./journal { Journal }
 import ./policy { Cooling, Policy }
-import ./stripes { Route, Stripes }
+import ./stripes { Stripes }
 
 const period = 1s
 
@@ -11,19 +11,14 @@ const period = 1s
 fn rebalance(
   counters: Counters,
   policy: Policy,
-  take traffic: Map<Text, Int>,
   interval: Duration,
   was_cooling: Map<Text, Cooling>,
 ) -> Map<Text, Cooling> {
-  routes = counters.routes()
-
-  // A split counter that has gone silent still has to be merged.
-  for name, _ in routes { _ = traffic.get_or_insert(name, 0) }
-
   var cooling = Map<Text, Cooling>()
-  for name, increments in traffic {
-    route = routes.get(name) else Route {}
-    if route.is_pinned { continue }
+
+  // This includes a split counter that has gone silent, which still has to be merged.
+  counters.each_active((name, route, increments) => {
+    if route.is_pinned { return }
     rate = increments * 1000 / interval.ms()
     match policy.plan(route.shard_count, rate, interval, was_cooling.get(name) else Cooling {}) {
       :keep => {}
@@ -31,8 +26,8 @@ fn rebalance(
       :resize(count) => {
         change = counters.resize(name, count, :rate) catch reason {
           match reason {
-            :pinned => continue  // An operator got there first.
-            :full => continue    // It's tried again in the next interval.
+            :pinned => return  // An operator got there first.
+            :full => return    // It's tried again in the next interval.
             :bad_count => panic("a plan stays within the ceiling")
           }
         }
@@ -40,7 +35,7 @@ fn rebalance(
         journal.record(change)
       }
     }
-  }
+  })
 
   cooling
 }
@@ -59,9 +54,8 @@ pub fn run(counters: Counters, policy: Policy) {
   while tasks.sleep(period) is :woke {
     now = Clock.monotonic()
     interval = now - replace(edit since, now)
-    traffic = counters.take_traffic()
-    Journal.add_traffic(traffic, interval)
-    cooling = rebalance(counters, policy, traffic, interval, cooling)
+    counters.end_interval(ends_stretch: Journal.add_interval(interval))
+    cooling = rebalance(counters, policy, interval, cooling)
     counters.sweep(now)
   }
 }

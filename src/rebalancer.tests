@@ -89,43 +89,56 @@ test "a rate includes what was counted by shards that have since been merged" {
   })
 }
 
-// Rebalances once, after an interval in which each name had that many increments.
-fn rebalance_once(counters: Counters, traffic: [(Text, Int)], interval: Duration = 1s) {
-  _ = rebalance(counters, test_policy, Map.of_pairs(copy traffic), interval, Map())
+// Counts that many increments for each name, and ends the interval.
+fn count_interval(counters: Counters, counts: [(Text, Int)]) {
+  for (name, count) in counts {
+    for turn in 0..count {
+      expect counters.add(Increment { id: "{name}{turn}", name, amount: 1 }, core: 0) == :counted
+    }
+  }
+
+  counters.end_interval(ends_stretch: false)
+}
+
+fn rebalance_once(counters: Counters, interval: Duration = 1s) {
+  _ = rebalance(counters, test_policy, interval, Map())
 }
 
 test "a late look at the traffic isn't taken for a higher rate" {
   counters = new_counters()
-  rebalance_once(counters, [("views", 60), ("likes", 63)], interval: 3s)
+  count_interval(counters, [("views", 60), ("likes", 63)])
+  rebalance_once(counters, interval: 3s)
   expect counters.read("views").shard_count == 1 and counters.read("likes").shard_count == 2
 }
 
 test "a pinned counter doesn't hold up the others" {
   counters = new_counters()
   _ = counters.resize("views", 1, :pin)
-  rebalance_once(counters, [("views", 80), ("likes", 80)])
+  count_interval(counters, [("views", 80), ("likes", 80)])
+  rebalance_once(counters)
   expect counters.read("views").shard_count == 1 and counters.read("likes").shard_count == 4
 }
 
 test "a split that's refused for memory is made once there's room" {
   counters = new_counters()
-  expect counters.add(view("r1"), core: 0) == :counted
+  count_interval(counters, [("views", 80)])
   for is_short in [true, false] {
     runtime.simulate_memory_shortage(is_short)
-    rebalance_once(counters, [("views", 80)])
+    rebalance_once(counters)
     expect counters.read("views")
-      == protocol.Reading { total: 1, shard_count: if is_short { 1 } else { 4 } }
+      == protocol.Reading { total: 80, shard_count: if is_short { 1 } else { 4 } }
   }
 }
 
 test "a pin that races with the rebalancer has the last word" {
   counters = new_counters()
+  count_interval(counters, [("likes", 80), ("views", 80)])
   _ = simulate(only: [], () => cores.map([true, false], is_operator => {
     if is_operator {
       _ = counters.resize("views", 2, :pin)
     } else {
-      // The pin can come while the first is being split, after the routes were read.
-      rebalance_once(counters, [("likes", 80), ("views", 80)])
+      // The pin can come after the routes were read, and before the split.
+      rebalance_once(counters)
     }
   }))
 

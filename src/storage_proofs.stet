@@ -11,8 +11,10 @@ Unlocked is Stripes {
   forward route,
     set_route,
     routes,
-    count_traffic,
-    take_traffic,
+    traffic_of,
+    end_interval,
+    latest_traffic,
+    busiest,
     recall,
     remember,
     forget_expired,
@@ -22,8 +24,8 @@ Unlocked is Stripes {
 
   fn shard(self, stripe: Int, name: Str) -> Shard? { @stripes[stripe].shard(stripe, name) }
 
-  fn set_shard(edit self, stripe: Int, name: Str, shard: Shard?) {
-    @stripes[stripe].set_shard(stripe, name, shard)
+  fn set_shard(edit self, stripe: Int, name: Str, shard: Shard?, more: Traffic) {
+    @stripes[stripe].set_shard(stripe, name, shard, more)
   }
 
   fn try_add(edit self, stripe: Int, name: Str, amount: u64) -> Bool {
@@ -107,6 +109,7 @@ fn Unlocked.scatter(
   row: [StripeIndex],
   name: Str,
   counter: Counter,
+  more: Traffic,
 ) {
   proved require counters.is_row(row, name) and counter.ceiling == counters.ceiling
   claim never panics
@@ -121,15 +124,15 @@ fn Unlocked.scatter(
     every first in 0..second { row[first] != row[second] }
   }
 
-  with Stripes = edit self { counters.scatter(row, name, counter) }
+  with Stripes = edit self { counters.scatter(row, name, counter, more) }
 }
 
-pub fn Storage.scatter(edit self, name: Str, counter: Counter) {
+pub fn Storage.scatter(edit self, name: Str, counter: Counter, more: Traffic) {
   proved require counter.ceiling == @counters.ceiling
   claim never panics
   claim @stored == (old @stored).with_entry(name, counter)
 
-  @state.scatter(@counters, @counters.row(name), name, counter)
+  @state.scatter(@counters, @counters.row(name), name, counter, more)
   @stored = proof_only(@stored.with_entry(name, counter))
 }
 

@@ -3,6 +3,7 @@ import ./peak { Peak }
 import ./protocol { Increment, Outcome }
 import ./receipts { Receipts }
 import ./shards { Shard, ShardCount }
+import ./traffic { Busy, Traffic }
 
 // No two shards of a counter are in the same stripe.
 pub const stripe_count = shards.max_shards
@@ -15,8 +16,10 @@ pub locked port Stripes = Stripe {
   route,
   set_route,
   routes,
-  count_traffic,
-  take_traffic,
+  traffic_of,
+  end_interval,
+  latest_traffic,
+  busiest,
   recall,
   remember,
   forget_expired,
@@ -30,8 +33,12 @@ pub data Route { shard_count: ShardCount = 1, is_pinned: Bool = false }
 
 type ExtraShards = Int where 0 <= it < shards.max_shards
 
+// A shard's traffic is stored with it, so its room is taken when the shard is accepted. A separate
+// table of the names in use would grow into the room that's left for request ids.
+type Slot { shard: Shard, traffic: Traffic = Traffic {} }
+
 pub type Stripe {
-  shards: Map<Text, Shard> = Map(),
+  shards: Map<Text, Slot> = Map(),
   shards_peak: Peak = Peak.new(),
 
   // Every stripe has the same routes, so that no one lock is in the way of a hot counter. The
@@ -39,14 +46,12 @@ pub type Stripe {
   routes: Map<Text, Route> = Map(),
   routes_peak: Peak = Peak.new(),
 
-  // How many increments each name has had in this stripe since the rebalancer last looked.
-  traffic: Map<Text, Int> = Map(),
   receipts: Receipts = Receipts.new(),
 
   // How many counters there are in all. Only the first stripe's is used.
   counter_count: Size = 0,
 }
-  claim every method except [set_shard, try_add] { @shards == old @shards }
+  claim every method except [set_shard, try_add, end_interval] { @shards == old @shards }
   claim every method except [set_route] { @routes == old @routes }
   claim every method except [recall, remember, forget_expired, free_spare_room] {
     identical(@receipts, old @receipts)
@@ -54,17 +59,29 @@ pub type Stripe {
 
 pub fn new() -> List<Stripe> { List.filled_by(stripe_count, _ => Stripe {}) }
 
-pub fn Stripe.shard(self, _stripe: Int, name: Str) -> Shard? { @shards.get(name) }
+pub fn Stripe.shard(self, _stripe: Int, name: Str) -> Shard? { @shards.get(name)?.shard }
 
-pub fn Stripe.set_shard(edit self, _stripe: Int, name: Str, shard: Shard?) {
-  if shard is some(kept) { @shards[name] = kept } else { @shards.swap_remove(name) }
+// A shard that's replaced keeps its traffic, and `more` is added to that.
+pub fn Stripe.set_shard(edit self, _stripe: Int, name: Str, shard: Shard?, more: Traffic) {
+  if shard is some(kept) {
+    edit slot = @shards.get_or_insert(name, Slot { shard: kept })
+    slot.shard = kept
+    slot.traffic.add(more)
+  } else {
+    @shards.swap_remove(name)
+  }
+
   @shards_peak.note(@shards.size)
 }
 
 // Returns false if the counter has no shard here, or if that shard lacks room.
 pub fn Stripe.try_add(edit self, _stripe: Int, name: Str, amount: u64) -> Bool {
-  edit shard = @shards.get(name) else return false
-  shard.try_add(amount)
+  claim never allocates
+
+  edit slot = @shards.get(name) else return false
+  if not slot.shard.try_add(amount) { return false }
+  slot.traffic.add(traffic.one_increment)
+  true
 }
 
 fn Stripe.route(self, _stripe: Int, name: Str) -> Route { @routes.get(name) else Route {} }
@@ -81,9 +98,27 @@ fn Stripe.set_route(edit self, _stripe: Int, name: Str, route: Route) {
 
 fn Stripe.routes(self, _stripe: Int) -> Map<Text, Route> { @routes }
 
-fn Stripe.count_traffic(edit self, _stripe: Int, name: Str) { @traffic.increment(name) }
+fn Stripe.traffic_of(self, _stripe: Int, name: Str) -> Traffic? { @shards.get(name)?.traffic }
 
-fn Stripe.take_traffic(edit self, _stripe: Int) -> Map<Text, Int> { replace(edit @traffic, Map()) }
+fn Stripe.end_interval(edit self, _stripe: Int, ends_stretch: Bool) {
+  claim never allocates
+  claim every name: Text { @shard(0, name) == (old self).shard(0, name) }
+
+  for _, edit slot in @shards { slot.traffic.end_interval(ends_stretch) }
+}
+
+// Returns the names that had increments here in the last whole interval, and how many.
+fn Stripe.latest_traffic(self, _stripe: Int) -> List<Busy> {
+  @shards.filter_map((name, slot) => {
+    if slot.traffic.latest > 0 { Busy { name, increments: slot.traffic.latest } } else { none }
+  })
+}
+
+fn Stripe.busiest(self, _stripe: Int) -> List<Busy> {
+  var top = List<Busy>()
+  for name, slot in @shards { traffic.rank(edit top, name, slot.traffic.reported()) }
+  top
+}
 
 // Returns the answer to an increment whose id is still within its window, or none for any other.
 fn Stripe.recall(edit self, _stripe: Int, increment: Increment, now: MonotonicTime) -> Outcome? {

@@ -24,10 +24,7 @@ fn count(counters: Counters, id: Str, name: Str) {
 }
 
 // Does what the rebalancer would, once every id's window has ended.
-fn settle(counters: Counters) {
-  _ = counters.take_traffic()
-  counters.sweep(Clock.monotonic() + 1h)
-}
+fn settle(counters: Counters) { counters.sweep(Clock.monotonic() + 1h) }
 
 // Each way to make the stripes hold more for a time, without making a counter.
 type Flood = ids | splits | whole_pins | split_pins
@@ -87,7 +84,7 @@ fn peak_while_using(counters: Counters, names: [Text]) -> Int {
 }
 
 // A counter takes its room when it's accepted. However it's used afterward, only its ids take more,
-// and here those expire at once. A twentieth of the counters' own memory is allowed for noise.
+// and here those expire at once.
 fn check_use_takes_no_room(name_size: Int, shard_count: Int) {
   counters = Counters.new(ceiling: 64, id_window: 1ms, max_counters: 1_000_000)
   policy = Policy { ceiling: 64, split_rate: 1000, cool_down: 1h }
@@ -105,7 +102,9 @@ fn check_use_takes_no_room(name_size: Int, shard_count: Int) {
     )
   }
 
-  if peak - accepted > (accepted - empty) / 20 {
+  // The rebalancer copies one stripe's names at a time. Of split counters it has three copies, for
+  // their routes and cool-downs, where the stripes have 64.
+  if peak - accepted > (accepted - empty) / if shard_count > 1 { 10 } else { 20 } {
     taken = "took {accepted - empty} bytes, and {peak - accepted} more in use"
     panic("{name_count} names of {name_size} bytes, in {shard_count} shards, {taken}")
   }

@@ -81,8 +81,7 @@ fn check_full_memory(port: net.Port) {
     if reply[0] != "ok" or number > 32_000 { panic("name {number} got {reply}") }
   }
 
-  // Memory is briefly tighter while the rebalancer looks over the flood's traffic.
-  wait_until("room for the old counter", () => ask(socket, "add", "second", "views 1")[0] == "ok")
+  if ask(socket, "add", "second", "views 1")[0] != "ok" { panic("an old counter was refused") }
   if ask(socket, "get", "last", 1.zero_pad(1024))[2] != "18446744073709551615" {
     panic("wrong total")
   }
@@ -154,7 +153,6 @@ fn check_room_after_pins(port: net.Port, name_size: Int, shard_count: Int) {
     if ask(socket, "add", "{number}", "{name} 1")[0] != "ok" { panic("a name was refused") }
   }
 
-  _ = tasks.sleep(1.1s)  // By now the report has its own copy of each name.
   pin_until_full(port, names, shard_count) catch e { panic("pinning: {e}") }
   for turn in 0..5000 {
     if ask(socket, "add", "v{turn}", "views 1")[0] != "ok" { panic("increment {turn} was refused") }
