@@ -161,6 +161,9 @@ pub fn Counters.add(self, increment: Increment, core: Size) -> Outcome {
       and stored.shards.size == found.shards.size
   }
 
+  // It goes into the traffic once too. `Stripe.try_add` claims that for one shard.
+  claim before Counters.scatter(_, _, _, _, more) { more == Traffic { pending: 1 } }
+
   // A new id is refused only if the whole total would pass the limit, or there's no room.
   claim if result is :refused(:overflow) {
     Stripes.recall returned some(_)

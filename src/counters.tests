@@ -162,6 +162,30 @@ test "cores that race to make counters get just as many as the quota allows" {
   }
 }
 
+test "traffic is neither lost nor doubled while increments race with intervals and resizes" {
+  counters = new_counters()
+  _ = counters.resize("views", 4, :rate)
+  seen = simulate(only: [], () => cores.map([0, 1, 2], core => {
+    var increments = 0
+    if core == 0 {
+      for count in [2, 4, 1] {
+        increments += counters.next_traffic().get("views") else 0
+        _ = counters.resize("views", count, :rate)
+      }
+    } else {
+      // Among four shards, none has room for the large amount, so the whole counter takes it.
+      for turn, amount in [1, max_total / 3, 1] {
+        expect counters.add(views("r{core}-{turn}", amount), core) == :counted
+      }
+    }
+
+    increments
+  }))
+
+  expect seen.sum() + (counters.next_traffic().get("views") else 0) == 6
+  expect counters.busiest() == [Busy { name: "views", increments: 6 }]
+}
+
 // There are few ids and names, so that cores often race with the same one. Two halves overflow.
 type Id = a | b | c | d
 type Name = views | likes

@@ -30,6 +30,9 @@ claim never uses Stripes.set_route except [Counters.resize, Counters.unpin]
 claim never uses Counters.resize except [operators.handle_connection, rebalancer.run]
 claim never uses Counters.unpin except [operators.handle_connection]
 
+// Traffic only ages on the thread that resizes, so a merge never finds some shards a step behind.
+claim never uses Stripes.end_interval except [rebalancer.run]
+
 type Span = Duration where it > 0s
 
 // Counts increments that arrive over UDP. Set OPERATORS to NAME:TOKEN pairs, with commas between.

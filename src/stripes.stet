@@ -78,6 +78,16 @@ pub fn Stripe.set_shard(edit self, _stripe: Int, name: Str, shard: Shard?, more:
 pub fn Stripe.try_add(edit self, _stripe: Int, name: Str, amount: u64) -> Bool {
   claim never allocates
 
+  // A name's traffic gains one for an increment that's counted, and nothing for any other.
+  claim every other: Text {
+    (result and other == name) or @traffic_of(0, other) == (old self).traffic_of(0, other)
+  }
+
+  claim if result {
+    (old self).traffic_of(0, name) is some(was)
+      and @traffic_of(0, name) == Traffic { ..was, pending: min(was.pending + 1, Int.max_value()) }
+  }
+
   edit slot = @shards.get(name) else return false
   if not slot.shard.try_add(amount) { return false }
   slot.traffic.add(traffic.one_increment)
