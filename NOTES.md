@@ -1,7 +1,7 @@
 # Notes
 
 ## Open questions about the spec
-- **May the report of the busiest names be approximate?** It's exact, so it keeps a copy of each name that was used in the last minute or two. Where the counters nearly fill their half of the memory and most are in use, those copies get increments refused as `full`. Keeping only the likely leaders would end that.
+None.
 
 ## Rules that must always hold
 1. A total is the sum of every increment acknowledged before it was read, even in the middle of a split or a merge. It may also hold increments whose acknowledgments are still on their way, or were lost.
@@ -10,7 +10,8 @@
 4. A split or a merge never changes a total.
 5. A total never wraps. An increment is refused for overflow only if the whole total would pass the limit, and a refused increment changes no total.
 6. A pinned counter keeps its number of shards until an operator says otherwise, and only an operator can pin one.
-7. Counters, splits and pins always leave memory for increments and for operators' commands.
+7. Counters, splits and pins always leave memory for increments and for operators' commands, however many counters there are, and however many are in use. An increment to an accepted counter is `full` only when the ids within their window fill the room.
+8. The report never overstates a name's traffic, and never passes off an estimate as exact.
 
 ## Other rules that a user would notice
 - A restart forgets totals, request ids and pins, so the rules above hold within one run.
@@ -22,6 +23,7 @@
 - A name that has never been used reads as 0. An `add` or a `pin` makes its counter, and counters are never removed.
 - A datagram gets no reply if it's over 2,048 bytes, or doesn't start with `add` or `get` and a valid id.
 - Rates are measured each second, in increments that were counted, whatever their amounts.
+- The report's busiest names are exact, as of the last time that rates were measured, so no line says `approximate`. They go by their figures, and then by name.
 - A split goes straight to the fewest shards that keep each within the split rate, up to the ceiling. A merge needs fewer shards to have been enough, at half of that rate, for the whole cool-down.
 - New names are refused once half of the memory limit is in use, and new increments at 70%. Resends, reads, merges and unpins still work.
 - A split is refused if it might take memory past 60%, allowing for tables that double. So is a pin that adds shards, or that pins a whole counter which wasn't pinned.
