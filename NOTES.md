@@ -10,11 +10,21 @@ None.
 4. A split or a merge never changes a total.
 5. A total never wraps. An increment is refused for overflow only if the whole total would pass the limit, and a refused increment changes no total.
 6. A pinned counter keeps its number of shards until an operator says otherwise, and only an operator can pin one.
-7. Counters, splits and pins always leave memory for increments and for operators' commands, however many counters there are, and however many are in use. An increment to an accepted counter is `full` only when the ids within their window fill the room.
+7. Counters, splits, pins and saving always leave memory for increments and for operators' commands, however many counters there are, and however many are in use. An increment to an accepted counter is `full` only when the ids within their window fill the room.
 8. The report never overstates a name's traffic, and never passes off an estimate as exact.
+9. With `--data`, a crash at any moment never takes back an increment, a pin or an unpin that was acknowledged, and no total that was read goes down.
+10. With `--data`, an increment that's sent again within its window is counted once, however many crashes come between.
+11. A start that's refused answers no request, and loses nothing from the folder. The same settings always restart.
 
 ## Other rules that a user would notice
-- A restart forgets totals, request ids and pins, so the rules above hold within one run.
+- Without `--data`, a restart forgets totals, request ids and pins, so the rules above hold within one run. With it, they hold across restarts.
+- With `--data`, every reply waits until the changes before it are saved, even a refusal or a report. A request that's still waiting at SIGTERM may get no reply.
+- An id keeps the window that it was counted with, whatever `--id-window` a restart has. Only the time that the server runs counts toward it, and each stop can add about a second.
+- After a restart, a pinned counter has the same number of shards, any other is whole, and the report starts afresh.
+- A restart keeps every counter, even above `--max-counters` or with a total of 0. A pin above `--max-shards` makes it exit with 2.
+- Data fits a lower memory limit if the counters and pins take at most 60% of it, and at most 75% with the ids.
+- It exits with 1 at the first write that fails, or once a save has taken 30 seconds.
+- Damage to the very last write before a crash can't be told from the crash, so that write is dropped.
 - The limit on a total is unsigned, 18,446,744,073,709,551,615, and no amount is negative.
 - All clients and counters share one space of request ids. A `get`'s id is only echoed.
 - An id that comes back within its window with another name or amount is refused, and isn't counted.
