@@ -7,11 +7,18 @@ pub data Receipt { name: Text, amount: u64, expires: MonotonicTime }
 pub type Receipts {
   pub readonly by_id: Map<Text, Receipt> = Map(),
   oldest_first: Deque<Text> = Deque(),
+
+  // The ids from earlier runs, with the next to expire at the end. Their windows may be longer than
+  // this run's, so in one queue they would keep the ids behind them from expiring.
+  restored: List<Text> = [],
+
   peak: Peak = Peak.new(),
 }
-  // The queue has each remembered id once, and no others. One that it lacked would never be freed.
+  // The queues have each remembered id once, and no others. One that they lacked would never be
+  // freed.
   claim every id: Text {
-    @oldest_first.items().count_of(id) == if @by_id.has(id) { 1 } else { 0 }
+    @oldest_first.items().count_of(id) + @restored.count_of(id)
+      == if @by_id.has(id) { 1 } else { 0 }
   }
 
 pub fn Receipts.new() -> Receipts {
@@ -51,6 +58,24 @@ pub fn Receipts.remember(edit self, increment: Increment, expires: MonotonicTime
   @peak.note(@by_id.size)
 }
 
+// Brings back an id from an earlier run. They can come in any order, and more than once, so call
+// `sort_restored` after the last.
+pub fn Receipts.restore(edit self, id: Str, receipt: Receipt) {
+  claim @by_id.get(id) == ((old @by_id).get(id) else receipt)
+  claim every other: Text { other == id or @by_id.get(other) == (old @by_id).get(other) }
+
+  if @by_id.has(id) { return }
+  @by_id[id] = receipt
+  @restored.push(id)
+  @peak.note(@by_id.size)
+}
+
+pub fn Receipts.sort_restored(edit self) {
+  claim @by_id == old @by_id
+
+  @restored.sort_by_int(id => (MonotonicTime.distant_future() - @by_id[id].expires).micros())
+}
+
 // No id has been forgotten within its window, and no receipt has been added or changed.
 pub spec fn Receipts.is_left_of(self, earlier: Receipts, now: MonotonicTime) -> Bool {
   (every id, receipt in earlier.by_id { receipt.expires <= now or @by_id.get(id) == receipt })
@@ -67,6 +92,13 @@ pub fn Receipts.forget_expired(edit self, now: MonotonicTime) {
     @by_id.swap_remove(id)
     @oldest_first.pop_front()
   }
+
+  while @restored.last() is some(id) {
+    receipt = @by_id.get(id) else panic("each restored id has a receipt")
+    if receipt.expires > now { break }
+    @by_id.swap_remove(id)
+    @restored.pop()
+  }
 }
 
 pub fn Receipts.free_spare_room(edit self) {
@@ -75,4 +107,5 @@ pub fn Receipts.free_spare_room(edit self) {
   if not @peak.try_reset(@by_id.size) { return }
   @by_id.shrink_to_fit()
   @oldest_first.shrink_to_fit()
+  @restored.shrink_to_fit()
 }

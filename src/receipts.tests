@@ -43,3 +43,33 @@ test "the ids that outlast a flood are kept, and still expire, once its room is 
   receipts.forget_expired(start + 98s)
   expect receipts.by_id.keys() == ["r99"]
 }
+
+test "each restored id expires at its own time, and holds up no newer one" (
+  windows: List<Seconds>,
+  new_window: Seconds,
+) {
+  start = Clock.monotonic()
+  var receipts = Receipts.new()
+  for _ in 0..2 {
+    for number, window in windows {
+      receipts.restore("r{number}", Receipt {
+        name: "views",
+        amount: 1,
+        expires: start + window * 1s,
+      })
+    }
+  }
+
+  receipts.sort_restored()
+  receipts.remember(
+    Increment { id: "r{windows.size}", name: "views", amount: 1 },
+    start + new_window * 1s,
+  )
+  for second in 0..=12 {
+    receipts.forget_expired(start + second * 1s)
+    receipts.free_spare_room()
+    for number, window in windows + [new_window] {
+      expect receipts.by_id.has("r{number}") == (second < window)
+    }
+  }
+}
