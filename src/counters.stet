@@ -3,12 +3,13 @@
 // A name hashes to its home stripe, and the counter's shards are in that stripe and those after it.
 // The stripes that it would fill at the ceiling are its row, so a block that holds the row has the
 // whole counter to itself. A request id hashes to the stripe that remembers it.
-part panic_proofs, storage_proofs
+part panic_proofs, snapshots, storage_proofs
 
 import cores
 import serving
 import server/config
 import ./protocol { Increment, Outcome, Reading }
+import ./receipts { Receipt }
 import ./shards { Counter, Shard, ShardCount }
 import ./stripes { Route, Stripe, Stripes, stripe_count }
 import ./traffic { Busy, Traffic }

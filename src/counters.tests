@@ -449,3 +449,68 @@ test "at every step of a split or a merge, the total is what was acknowledged"
 
   expect counters.read("views") == Reading { total: 0b1_0101_0100, shard_count: 1 }
 }
+
+test "nothing is kept for saving unless that was asked for" {
+  counters = new_counters()
+  expect counters.add(views("r1", 5), core: 0) == :counted
+  _ = counters.resize("views", 2, :pin)
+  expect counters.take_changes() == Snapshot {}
+}
+
+test "the changes are the new ids, and the counters that were added to, pinned or unpinned"
+    with Stripes = stripes.new(is_saving: true) {
+  counters = new_counters()
+  expect counters.add(views("r1", 5), core: 0) == :counted
+  _ = counters.resize("views", 4, :rate)
+  expect counters.add(views("r2", 7), core: 3) == :counted
+  _ = counters.resize("likes", 3, :pin)
+  changes = counters.take_changes()
+  expect changes.ids.map(((id, receipt)) => "{id} {receipt.amount}").sorted() == ["r1 5", "r2 7"]
+  expect changes.counters.sorted_by(state => state.total)
+    == [CounterState { name: "likes", total: 0, pin: 3 }, CounterState { name: "views", total: 12 }]
+
+  expect counters.add(views("r1", 5), core: 0) == :duplicate
+  _ = counters.resize("views", 1, :rate)
+  for name in ["likes", "unused"] { counters.unpin(name) }
+  expect counters.take_changes()
+    == Snapshot { counters: [CounterState { name: "likes", total: 0 }] }
+}
+
+test "changes that are taken while cores race have totals of just the ids so far"
+    with Stripes = stripes.new(is_saving: true) {
+  counters = new_counters()
+  _ = counters.resize("views", 4, :rate)
+  taken = simulate(only: [], () => cores.map([0, 1, 2], core => {
+    if core == 0 { return List.filled_by(3, _ => counters.take_changes()) }
+    for turn in 0..2 {
+      expect counters.add(views("r{core}-{turn}", u64(1) << (2 * core + turn)), core) == :counted
+    }
+
+    []
+  }))
+
+  var total: u64 = 0
+  for changes in taken[0] + [counters.take_changes()] {
+    for (_, receipt) in changes.ids { total += receipt.amount }
+    expect changes.counters.map(state => state.total)
+      == if changes.ids.is_empty() { [] } else { [total] }
+  }
+
+  expect total == 0b11_1100
+}
+
+test "a restored counter has its total and its pin, and counts once toward the quota" {
+  counters = new_counters()
+  for total in [u64(3), max_total - 1] { counters.restore(CounterState { name: "views", total }) }
+  counters.restore(CounterState { name: "views", total: max_total - 1, pin: 4 })
+  expect counters.restore(CounterState { name: "likes", total: 0, pin: 5 }) fails :bad_count
+  expect counters.read("views") == Reading { total: max_total - 1, shard_count: 4 }
+  expect counters.resize("views", 1, :rate) fails :pinned
+  expect counters.next_traffic() == Map.of_pairs([("views", 0)])
+  expect counters.add(views("r1", 2), core: 1) == :refused(:overflow)
+
+  _ = counters.resize("likes", 1, :pin)
+  expect counters.resize("third", 1, :pin) fails :full
+  counters.restore(CounterState { name: "third", total: 9 })
+  expect counters.read("third") == Reading { total: 9, shard_count: 1 }
+}

@@ -20,7 +20,10 @@ Unlocked is Stripes {
     forget_expired,
     free_spare_room,
     pages_to_grow,
-    try_admit
+    try_admit,
+    take_unsaved,
+    restore_id,
+    sort_restored
 
   fn shard(self, stripe: Int, name: Str) -> Shard? { @stripes[stripe].shard(stripe, name) }
 

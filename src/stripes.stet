@@ -1,7 +1,7 @@
 // The state that the cores share. It's divided into stripes, each with a lock of its own.
 import ./peak { Peak }
 import ./protocol { Increment, Outcome }
-import ./receipts { Receipts }
+import ./receipts { Receipt, Receipts }
 import ./shards { Shard, ShardCount }
 import ./traffic { Busy, Traffic }
 
@@ -26,6 +26,9 @@ pub locked port Stripes = Stripe {
   free_spare_room,
   pages_to_grow,
   try_admit,
+  take_unsaved,
+  restore_id,
+  sort_restored,
 }
 
 // How many shards a counter's increments have to choose from, and whether an operator fixed that.
@@ -36,6 +39,10 @@ type ExtraShards = Int where 0 <= it < shards.max_shards
 // A shard's traffic is stored with it, so its room is taken when the shard is accepted. A separate
 // table of the names in use would grow into the room that's left for request ids.
 type Slot { shard: Shard, traffic: Traffic = Traffic {} }
+
+// What has changed since the last save: the ids that were counted, and the names that were pinned
+// or unpinned.
+pub data Unsaved { ids: List<(Text, Receipt)> = [], names: List<Text> = [] }
 
 pub type Stripe {
   shards: Map<Text, Slot> = Map(),
@@ -50,14 +57,25 @@ pub type Stripe {
 
   // How many counters there are in all. Only the first stripe's is used.
   counter_count: Size = 0,
+
+  is_saving: Bool,
+  unsaved: Unsaved = Unsaved {},
 }
   claim every method except [set_shard, try_add, end_interval] { @shards == old @shards }
   claim every method except [set_route] { @routes == old @routes }
-  claim every method except [recall, remember, forget_expired, free_spare_room] {
-    identical(@receipts, old @receipts)
-  }
+  claim every method except [
+    recall,
+    remember,
+    forget_expired,
+    free_spare_room,
+    restore_id,
+    sort_restored,
+  ] { identical(@receipts, old @receipts) }
 
-pub fn new() -> List<Stripe> { List.filled_by(stripe_count, _ => Stripe {}) }
+// With `is_saving`, something has to keep calling `take_unsaved`.
+pub fn new(is_saving: Bool = false) -> List<Stripe> {
+  List.filled_by(stripe_count, _ => Stripe { is_saving })
+}
 
 pub fn Stripe.shard(self, _stripe: Int, name: Str) -> Shard? { @shards.get(name)?.shard }
 
@@ -96,10 +114,15 @@ pub fn Stripe.try_add(edit self, _stripe: Int, name: Str, amount: u64) -> Bool {
 
 fn Stripe.route(self, _stripe: Int, name: Str) -> Route { @routes.get(name) else Route {} }
 
-fn Stripe.set_route(edit self, _stripe: Int, name: Str, route: Route) {
+fn Stripe.set_route(edit self, stripe: Int, name: Str, route: Route) {
   claim @route(0, name) == route
   claim every other: Text {
     other == name or @route(0, other) == (old self).route(0, other)
+  }
+
+  if @is_saving and stripe == 0 {
+    was_pinned = @routes.get(name) is some(was) and was.is_pinned
+    if was_pinned or route.is_pinned { @unsaved.names.push(name) }
   }
 
   if route == Route {} { @routes.swap_remove(name) } else { @routes[name] = route }
@@ -151,6 +174,27 @@ fn Stripe.remember(edit self, _stripe: Int, increment: Increment, expires: Monot
   }
 
   @receipts.remember(increment, expires)
+  if @is_saving {
+    receipt = Receipt { name: increment.name, amount: increment.amount, expires }
+    @unsaved.ids.push((increment.id, receipt))
+  }
+}
+
+fn Stripe.take_unsaved(edit self, _stripe: Int) -> Unsaved { replace(edit @unsaved, Unsaved {}) }
+
+fn Stripe.restore_id(edit self, _stripe: Int, id: Str, receipt: Receipt) {
+  claim @receipts.by_id.get(id) == ((old @receipts).by_id.get(id) else receipt)
+  claim every other: Text {
+    other == id or @receipts.by_id.get(other) == (old @receipts).by_id.get(other)
+  }
+
+  @receipts.restore(id, receipt)
+}
+
+fn Stripe.sort_restored(edit self, _stripe: Int) {
+  claim @receipts.by_id == old @receipts.by_id
+
+  @receipts.sort_restored()
 }
 
 fn Stripe.forget_expired(edit self, _stripe: Int, now: MonotonicTime) {

@@ -1,0 +1,66 @@
+// Copies counters and ids out of the stripes, to be saved, and puts them back after a restart.
+part of counters
+
+// All that a restart keeps of a counter. `pin` is its number of shards, if it's pinned.
+pub data CounterState { name: Text, total: u64, pin: Int? = none }
+
+pub data Snapshot { counters: List<CounterState> = [], ids: List<(Text, Receipt)> = [] }
+
+// The caller has to hold the row.
+fn Counters.state_of(self, row: [StripeIndex], name: Str) -> CounterState {
+  proved require @is_row(row, name)
+
+  counter = @gather(row, name)
+  pin = if Stripes.route(row[0], name).is_pinned { counter.shards.size } else { none }
+  CounterState { name, total: counter.total(), pin }
+}
+
+// Returns the ids that were counted since the last call, and each counter that has changed.
+//
+// It's one block, so that the totals hold just the increments whose ids have been taken. If a total
+// were saved without one of those ids, or an id without its total, a crash and a resend would count
+// that increment twice or never.
+pub fn Counters.take_changes(self) -> Snapshot {
+  atomic Stripes {
+    var ids = List<(Text, Receipt)>(), names = Set<Text>()
+    for stripe in 0..stripe_count {
+      unsaved = Stripes.take_unsaved(stripe)
+      names.extend(unsaved.names)
+      for (_, receipt) in unsaved.ids { names.add(receipt.name) }
+      ids.append(take unsaved.ids)
+    }
+
+    Snapshot { counters: names.map(name => @state_of(@row(name), name)), ids }
+  }
+}
+
+// Makes the counter as it was saved, whatever the quota of names. Nothing here is refused for lack
+// of memory either, so the caller has to watch that. A later call can replace a state, unless that
+// had a pin.
+pub fn Counters.restore(self, state: CounterState) fails ResizeError {
+  name = state.name
+  var counter = Counter.new(@ceiling)
+  if not counter.try_add(state.total) { panic("an empty counter has room for any amount") }
+  if state.pin is some(count) and not counter.try_resize(count) { fail :bad_count }
+
+  row = @row(name)
+  atomic Stripes[0, row[0], ..row] {
+    if Stripes.shard(row[0], name) is none { _ = Stripes.try_admit(0, Size.max_items()) }
+    @scatter(row, name, counter, Traffic {})
+  }
+
+  if state.pin is not none {
+    atomic Stripes {
+      reroute(name, Route { shard_count: counter.shards.size, is_pinned: true })
+    }
+  }
+}
+
+// Call `sort_restored_ids` after the last.
+pub fn Counters.restore_id(self, id: Str, receipt: Receipt) {
+  Stripes.restore_id(@stripe_of(id), id, receipt)
+}
+
+pub fn Counters.sort_restored_ids(self) {
+  for stripe in 0..stripe_count { Stripes.sort_restored(stripe) }
+}
