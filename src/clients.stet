@@ -5,6 +5,7 @@ import net
 import rate_limit { Bucket, BucketLimit }
 import tasks
 import ./counters { Counters }
+import ./outbox { Outbox }
 import ./protocol { Increment, Request }
 
 // A hot counter at its limit refuses increments faster than a log could take them.
@@ -49,8 +50,13 @@ fn Worker.answer(edit self, request: Request) -> Text {
   }
 }
 
-// Returns once it's canceled.
-pub fn serve(socket: net.Socket, counters: Counters, core: Size) {
+// Gives `send` each request's sender, its reply and its size. Returns once it's canceled.
+fn answer_each(
+  socket: net.Socket,
+  counters: Counters,
+  core: Size,
+  send: fn(net.Peer, take Text, Size),
+) {
   overflow_lines = Bucket.full(overflow_log_limit, Clock.monotonic())
   var worker = Worker { counters, core, overflow_lines }
   var datagram = List<u8>()
@@ -59,12 +65,26 @@ pub fn serve(socket: net.Socket, counters: Counters, core: Size) {
     match Udp.receive(socket, edit datagram, protocol.max_datagram_size) {
       :ok(_, sender) => {
         request = protocol.parse_request(datagram) else continue
-
-        // A reply that can't be sent is like one that's lost: the client asks again.
-        _ = Udp.reply(socket, sender, worker.answer(request))
+        send(sender, worker.answer(request), datagram.size)
       }
       :refused | :timed_out | :canceled => {}
       :closed | :malformed => fail error.unavailable("the UDP socket failed")
     }
+  }
+}
+
+pub fn serve(socket: net.Socket, counters: Counters, core: Size) {
+  // A reply that can't be sent is like one that's lost: the client asks again.
+  answer_each(socket, counters, core, (to, reply, _) => { _ = Udp.reply(socket, to, reply) })
+}
+
+// Sends no reply until the changes behind it are saved. That goes for a read or a resend too, which
+// may have seen a change that another core has only just made.
+pub fn serve_saving(socket: net.Socket, counters: Counters, core: Size, core_count: Int) {
+  with Outbox = outbox.new(core_count) {
+    tasks.cancel_when(
+      () => answer_each(socket, counters, core, outbox.hold),
+      () => outbox.send_when_saved(socket),
+    )
   }
 }

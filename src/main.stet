@@ -8,17 +8,19 @@ import server/config
 import server/listener
 import ./clients
 import ./counters { Counters }
+import ./data_folder
 import ./journal { Journal }
 import ./operators
 import ./policy { Policy, SplitRate }
 import ./rebalancer
+import ./saves { Saves }
 import ./shards { ShardCount }
 import ./stripes { Stripes }
 
 // Shards are only changed by the steps that storage_proofs.stet covers.
 claim never uses Stripes.set_shard except [Counters.scatter]
 claim never uses Stripes.try_add except [Counters.add]
-claim never uses Counters.scatter except [Counters.add, Counters.resize]
+claim never uses Counters.scatter except [Counters.add, Counters.resize, Counters.restore]
 
 // Ids are only remembered and forgotten by functions whose claims say when.
 claim never uses Stripes.remember except [Counters.add]
@@ -26,9 +28,13 @@ claim never uses Stripes.recall except [Counters.add]
 claim never uses Stripes.forget_expired except [rebalancer.run]
 
 // Only an operator who has signed in can pin or unpin a counter.
-claim never uses Stripes.set_route except [Counters.resize, Counters.unpin]
+claim never uses Stripes.set_route except [Counters.resize, Counters.unpin, Counters.restore]
 claim never uses Counters.resize except [operators.handle_connection, rebalancer.run]
 claim never uses Counters.unpin except [operators.handle_connection]
+
+// What was saved is only put back from the folder.
+claim never uses Counters.restore except [data_folder.restore_counters]
+claim never uses Stripes.restore_id except [data_folder.Folder.restore_ids]
 
 // Traffic only ages on the thread that resizes, so a merge never finds some shards a step behind.
 claim never uses Stripes.end_interval except [rebalancer.run]
@@ -44,10 +50,12 @@ data Options is cli.Cli {
   cool_down: Span = 10s,           // how long a counter has to stay cool before a merge
   id_window: Span = 60s,           // how long a request id is remembered
   max_counters: Size = 1_000_000,  // the most names that may have counters
+  data: cli.File?,                 // the folder that keeps totals, ids and pins through a restart
 }
 
 // Every core listens at the same port, and the system divides the senders among them.
-fn serve_clients(address: net.Address, core: Size, counters: Counters) {
+fn serve_clients(options: Options, core: Size, core_count: Int, counters: Counters) {
+  address = options.listen
   _serving = serving.begin()
   socket = net.listen_udp(address.host, address.port)
   if core == 0 {
@@ -56,7 +64,11 @@ fn serve_clients(address: net.Address, core: Size, counters: Counters) {
   }
 
   tasks.cancel_when(
-    () => clients.serve(socket, counters, core),
+    () => if options.data is none {
+      clients.serve(socket, counters, core)
+    } else {
+      clients.serve_saving(socket, counters, core, core_count)
+    },
     () => { _ = Signal.wait_for_term() },
   )
 }
@@ -79,11 +91,7 @@ fn serve_operators(
   if not has_listened { tasks.quit(1) }
 }
 
-// The exit code is 2 for a bad option or setting, and 1 for any other failure.
-fn main() {
-  options = cli.read<Options>("counters")
-  tokens = config.tokens_from_env("OPERATORS")
-  counters = Counters.new(options.max_shards, options.id_window, options.max_counters)
+fn serve(options: Options, tokens: config.Tokens, counters: Counters) {
   policy = Policy {
     ceiling: options.max_shards,
     split_rate: options.split_rate,
@@ -91,19 +99,35 @@ fn main() {
   }
 
   core_count = config.core_count(options.listen.port, at_most: stripes.stripe_count)
-  with Stripes = stripes.new(), Journal = journal.new() {
-    // Operators and the rebalancer share a thread of their own, so that clients don't wait for
-    // them.
-    cores.each(core_count + 1, core => {
-      // Each core adds as itself. Otherwise they would all contend for one shard of a split
-      // counter.
-      claim before Counters.add(_, _, adding_core) { adding_core == core }
 
-      if core < core_count {
-        serve_clients(options.listen, core, counters)
-      } else {
-        serve_operators(options.control, tokens, counters, policy)
-      }
-    })
+  // The first thread is main's own, which is left to the saving, if there is any.
+  first = if options.data is none { 0 } else { 1 }
+
+  // Operators and the rebalancer share a thread of their own, so that clients don't wait for them.
+  cores.each(first + core_count + 1, thread => {
+    // Each core adds as itself. Otherwise they would all contend for one shard of a split counter.
+    claim before Counters.add(_, _, adding_core) { adding_core == thread - first }
+
+    core = Size.of(thread - first) else return
+    if core < core_count {
+      serve_clients(options, core, core_count, counters)
+    } else {
+      serve_operators(options.control, tokens, counters, policy)
+    }
+  })
+}
+
+// The exit code is 2 for a bad option or setting, and 1 for any other failure.
+fn main() {
+  options = cli.read<Options>("counters")
+  tokens = config.tokens_from_env("OPERATORS")
+  counters = Counters.new(options.max_shards, options.id_window, options.max_counters)
+  is_saving = options.data is not none
+  with Stripes = stripes.new(is_saving), Journal = journal.new(), Saves = saves.new(is_saving) {
+    match options.data {
+      some(folder) =>
+        data_folder.with_data(folder.path(), counters, () => serve(options, tokens, counters))
+      none => serve(options, tokens, counters)
+    }
   }
 }

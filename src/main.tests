@@ -1,7 +1,8 @@
 // These tests run the real main on a simulated network and clock.
 import tasks
 import server/scenarios {
-  checkpoint, close, connect_to, send_sigterm, udp_connect_to, wait, write_bytes,
+  checkpoint, close, connect_to, kill, move_clock, power_loss, run_command, send_sigterm,
+  set_disk_fault, start, udp_connect_to, wait, write_bytes,
 }
 
 with scenarios
@@ -317,5 +318,140 @@ test "SIGTERM stops the server cleanly" {
     since = checkpoint()
     send_sigterm()
     expect since.exit_codes() == [0] and checkpoint().at - since.at < 1000
+  })
+}
+
+// The options for a server that saves its data.
+fn saving(extra: [Text] = []) -> List<Text> {
+  ports: List<Text> = ["--listen", "127.0.0.1:8090", "--control", "127.0.0.1:9000"]
+  ports + ["--data", "kept/votes", "OPERATORS=ann:{token}"] + extra
+}
+
+fn with_data(extra: [Text] = [], scenario: fn()) {
+  scenarios.run(main, settings: saving(extra), scenario)
+}
+
+type Stop = kill | power_loss | sigterm
+
+fn restart(stop: Stop, extra: [Text] = []) {
+  match stop {
+    :kill => kill()
+    :power_loss => power_loss()
+    :sigterm => send_sigterm()
+  }
+
+  start(saving(extra))
+}
+
+test "totals and ids outlast a restart" {
+  stop = each(Stop.all)
+  with_data(() => {
+    expect send("add r1 votes 5") == "ok r1 counted\n"
+    expect send("add r2 votes 7") == "ok r2 counted\n"
+    restart(stop)
+    expect send("get g votes") == "total g 12 whole 1\n"
+    expect send("add r1 votes 5") == "ok r1 duplicate\n"
+    expect send("add r2 votes 8") == "refused r2 id_reused\n"
+    expect send("add r3 votes 1") == "ok r3 counted\n"
+
+    since = checkpoint()
+    restart(:sigterm)
+    expect since.exit_codes() == [0]
+    expect send("get g votes") == "total g 13 whole 1\n"
+    expect send("add r3 votes 1") == "ok r3 duplicate\n"
+  })
+}
+
+test "pins and unpins outlast a restart, and the report starts afresh" {
+  stop = each(Stop.all)
+  with_data(() => {
+    for command in ["pin a 4", "pin b 3", "unpin b"] { expect operate(command) == "ok\n" }
+    expect send("add r1 a 18446744073709551614") == "ok r1 counted\n"
+    restart(stop)
+    wait(2s)
+    expect operate("report") == "splits 0\nmerges 0\nshards a 4 pinned\nok\n"
+    expect send("get g b") == "total g 0 whole 1\n"
+    expect send("add r2 a 2") == "refused r2 overflow\n"
+    expect send("add r3 a 1") == "ok r3 counted\n"
+    restart(stop)
+    expect send("get g a") == "total g {limit} split 4\n"
+  })
+}
+
+test "a counter that its rate split starts whole, and is split again" {
+  with_data(["--split-rate", "20"], () => {
+    heat("views", client_count: 5)
+    expect send("get g views") == "total g 150 split 3\n"
+    restart(:kill, ["--split-rate", "20", "--id-window", "1s"])
+    expect send("get g views") == "total g 150 whole 1\n"
+    wait(1m)
+    heat("views", client_count: 5)
+    expect send("get g views") == "total g 300 split 3\n"
+  })
+}
+
+test "a lower ceiling refuses a start if a pin is above it, and a lower quota keeps every counter" {
+  with_data(() => {
+    for command in ["pin a 4", "pin c 8", "unpin c", "unpin d"] {
+      expect operate(command) == "ok\n"
+    }
+
+    expect send("add r1 b 0") == "ok r1 counted\n"
+    expect send("add r2 c 9") == "ok r2 counted\n"
+    kill()
+    refused = run_command(saving(["--max-shards", "2"]).filter(word => not word.has('=')).join(" "))
+    expect refused.exit_code == 2 and refused.stderr.starts_with("a is pinned at 4 shards")
+
+    start(saving(["--max-counters", "3", "--max-shards", "4"]))
+    expect send("add r3 d 1") == "refused r3 full\n"
+    restart(:kill, ["--max-counters", "1"])
+    expect send("add r4 c 1") == "ok r4 counted\n"
+    expect send("add r5 d 1") == "refused r5 full\n"
+    expect send("get g c") == "total g 10 whole 1\n"
+    expect send("get g a") == "total g 0 split 4\n"
+  })
+}
+
+test "an id keeps the window that it was counted with, whatever the date says" {
+  stop = each(Stop.all)
+  jump = each(0s, 1h, -1h)
+  with_data(["--id-window", "10s"], () => {
+    expect send("add r1 n 1") == "ok r1 counted\n"
+    move_clock(jump)
+    restart(stop, ["--id-window", "3s"])
+    expect send("add r2 other 1") == "ok r2 counted\n"
+    wait(6s)
+    expect send("add r1 n 1") == "ok r1 duplicate\n"
+    expect send("add r2 other 1") == "ok r2 counted\n"
+    wait(4s)
+    expect send("add r1 n 1") == "ok r1 counted\n"
+    expect send("get g n") == "total g 2 whole 1\n"
+
+    restart(stop, ["--id-window", "3s"])
+    expect send("add r1 n 1") == "ok r1 duplicate\n"
+    expect send("get g n") == "total g 2 whole 1\n"
+  })
+}
+
+test "an id that was forgotten while the server was idle stays forgotten" {
+  with_data(["--id-window", "5s"], () => {
+    expect send("add r1 n 1") == "ok r1 counted\n"
+    wait(3s)
+    restart(:power_loss, ["--id-window", "1h"])
+    wait(4s)
+    restart(:power_loss, ["--id-window", "1h"])
+    expect send("add r1 n 1") == "ok r1 counted\n"
+  })
+}
+
+test "no reply is sent before the disk has what it shows" {
+  with_data(() => {
+    set_disk_fault(:slow(2s))
+    expect send("add r1 n 1") == "" and send("add r1 n 1", "resender") == ""
+    expect send("get g n", "reader") == ""
+    expect control("auth {token}\npin n 2\n").count("ok") <= 1
+    set_disk_fault(:ok)
+    wait(5s)
+    expect send("get g n", "late reader") == "total g 1 split 2\n"
   })
 }

@@ -8,6 +8,7 @@ import server/listener
 import ./counters { Counters }
 import ./journal { Journal }
 import ./protocol
+import ./saves { Saves }
 import ./stripes { Stripes }
 
 const max_line_size = protocol.max_datagram_size
@@ -65,7 +66,9 @@ pub fn handle_connection(
 
     // A bad line closes the connection, since the peer may be speaking some other protocol.
     command = parse_command(line) else return connection.send("refused malformed\n")
-    connection.send(run_command(command, operator, counters))
+    reply = run_command(command, operator, counters)
+    if not saves.wait(Saves.ask()) { fail listener.EndReason.aborted }
+    connection.send(reply)
   }
 }
 

@@ -34,6 +34,12 @@ pub fn Counters.take_changes(self) -> Snapshot {
   }
 }
 
+pub fn Counters.id_count(self) -> Int {
+  var count = 0
+  for stripe in 0..stripe_count { count += Stripes.id_count(stripe) }
+  count
+}
+
 // Makes the counter as it was saved, whatever the quota of names. Nothing here is refused for lack
 // of memory either, so the caller has to watch that. A later call can replace a state, unless that
 // had a pin.

@@ -23,7 +23,8 @@ Unlocked is Stripes {
     try_admit,
     take_unsaved,
     restore_id,
-    sort_restored
+    sort_restored,
+    id_count
 
   fn shard(self, stripe: Int, name: Str) -> Shard? { @stripes[stripe].shard(stripe, name) }
 

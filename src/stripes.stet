@@ -29,6 +29,7 @@ pub locked port Stripes = Stripe {
   take_unsaved,
   restore_id,
   sort_restored,
+  id_count,
 }
 
 // How many shards a counter's increments have to choose from, and whether an operator fixed that.
@@ -196,6 +197,8 @@ fn Stripe.sort_restored(edit self, _stripe: Int) {
 
   @receipts.sort_restored()
 }
+
+fn Stripe.id_count(self, _stripe: Int) -> Size { @receipts.by_id.size }
 
 fn Stripe.forget_expired(edit self, _stripe: Int, now: MonotonicTime) {
   claim @receipts.is_left_of(old @receipts, now)

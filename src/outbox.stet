@@ -1,0 +1,57 @@
+// Holds one core's replies until the changes behind them are saved, while it takes more requests.
+import net
+import runtime
+import tasks
+import ./saves { Saves, Ticket }
+
+// About what a waiting request takes besides its id and name, in its reply and its unsaved change.
+const request_overhead = 200
+
+// There are a few copies of those ids and names, so this is well below the room that's left for
+// ids.
+const memory_share = 128
+const max_room = 2_000_000
+
+const changed = tasks.Notify.new()
+
+pub shared port Outbox = Replies { push, pop, has_room }
+
+type Held { to: net.Peer, reply: Text, ticket: Ticket, size: Int }
+
+pub type Replies { held: Deque<Held> = Deque(), room: Int }
+
+// The room is divided among that many cores.
+pub fn new(core_count: Int) -> Replies {
+  room = min(runtime.read(:memory_limit).map(limit => limit / memory_share) else max_room, max_room)
+  Replies { room: room.ceil_div(core_count) }
+}
+
+fn Replies.push(edit self, take held: Held) {
+  @room -= held.size
+  @held.push_back(held)
+  changed.core_local().wake_all()
+}
+
+fn Replies.pop(edit self) -> Held? {
+  held = try @held.pop_front()
+  @room += held.size
+  changed.core_local().wake_all()
+  held
+}
+
+fn Replies.has_room(self) -> Bool { @room > 0 }
+
+// Returns once there's room for another. Requests wait in the socket meanwhile, so a slow disk
+// can't make them fill the memory.
+pub fn hold(to: net.Peer, take reply: Text, request_size: Size) {
+  Outbox.push(Held { to, reply, ticket: Saves.ask(), size: request_size + request_overhead })
+  _ = changed.core_local().wait_until(() => Outbox.has_room())
+}
+
+// Returns once it's canceled. The replies that are left are like ones that were lost.
+pub fn send_when_saved(socket: net.Socket) {
+  while changed.core_local().wait_for_item(() => Outbox.pop()) is :ok(held)
+      and saves.wait(held.ticket) {
+    _ = Udp.reply(socket, held.to, held.reply)
+  }
+}
