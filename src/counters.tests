@@ -514,3 +514,40 @@ test "a restored counter has its total and its pin, and counts once toward the q
   counters.restore(CounterState { name: "third", total: 9 })
   expect counters.read("third") == Reading { total: 9, shard_count: 1 }
 }
+
+test "the parts have every counter and id that stays, while others come and go" {
+  counters = Counters.new(ceiling: 4, id_window: 10s, max_counters: 10_000)
+  names = List.filled_by(6000, number => "n{number}")
+  for name in names[..3000] {
+    _ = counters.add(Increment { id: name, name, amount: 1 }, core: 0)
+  }
+
+  for name in names[..200] { _ = counters.resize(name, 4, :rate) }
+  sim.sleep(5s)
+  for name in names {
+    _ = counters.add(Increment { id: "{name}+", name, amount: 2 }, core: 1)
+  }
+
+  var totals = Map<Text, u64>(), ids = Set<Text>(), parts = 0
+  moment = each(1, 3)
+  expect counters.each_part(part => {
+    for state in part.counters { totals[state.name] = state.total }
+    for (id, _) in part.ids { ids.add(id) }
+
+    // The first stripe is only partly read, when shards and ids are removed from its tables.
+    parts += 1
+    if parts == moment {
+      for name in names[..200] {
+        _ = counters.resize(name, 1, :rate) catch _ { return false }
+      }
+
+      counters.sweep(Clock.monotonic() + 6s)
+    }
+
+    true
+  })
+
+  for number, name in names {
+    expect totals.get(name) == (if number < 3000 { 3 } else { 2 }) and ids.has("{name}+")
+  }
+}

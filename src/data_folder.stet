@@ -1,4 +1,5 @@
-// Keeps the counters and the ids in a folder, as a log with a record for each round of saving.
+// Keeps the counters and the ids in a folder, as a log with a record for each round of saving. Once
+// the log has grown, a checkpoint of what's in memory replaces it.
 //
 // Times in the log are run times: how long servers have run on this folder, in all. That needs no
 // date, which can be changed, and it never runs faster than real time, so no window ends early.
@@ -8,14 +9,18 @@ import io
 import tasks
 import server/wal { Wal }
 import ./counters { CounterState, Counters, Snapshot }
+import ./peak { Peak }
 import ./receipts { Receipt }
-import ./saves
+import ./saves { Saves }
 
 const log_name = "counters"
 
 // While any id is within its window, the run time is saved about this often, even if nothing
 // changes.
 const clock_period = 500ms
+
+// Fewer ids than this take too little of the folder to be worth a checkpoint when they expire.
+const many_ids = 10_000
 
 data SavedId { id: Str, name: Str, amount: u64, expires: Duration }
 
@@ -109,8 +114,43 @@ fn Folder.save_changes(self) {
   })
 }
 
-// Restores what the folder holds, and then saves the changes on this thread while `serve` runs.
-pub fn with_data(path: Path, counters: Counters, serve: fn() fails error.Error) {
+// Returns false if it's canceled. The rounds go on meanwhile, and a restart reads their records
+// after these.
+fn Folder.write_checkpoint(self, checkpoint: wal.Checkpoint) -> Bool {
+  is_whole = @counters.each_part(part => {
+    if part != Snapshot {} { checkpoint.put(@encode(part)) }
+    checkpoint.yield_now()
+  })
+
+  // A total above may hold increments that no round has saved, so their ids have to be saved first.
+  is_whole and saves.wait(Saves.ask())
+}
+
+// A log that has stopped growing would keep a flood's ids long after their windows. This returns
+// once it's canceled.
+fn Folder.shrink_after_floods(self) {
+  var peak = Peak.new()
+  while tasks.sleep(1s) is :woke {
+    count = @counters.id_count()
+    peak.note(count)
+    if peak.size >= many_ids and peak.try_reset(count) { _ = wal.checkpoint_now() }
+  }
+}
+
+// Checkpoints that are due after each of a run of crashes would otherwise never be made.
+fn catch_up() -> Bool {
+  if wal.is_checkpoint_due() { _ = wal.checkpoint_now() }
+  saves.wait(Saves.ask())
+}
+
+// Restores what the folder holds, and then saves the changes on this thread while `serve` runs. The
+// log grows by at least `checkpoint_size` bytes between checkpoints.
+pub fn with_data(
+  path: Path,
+  counters: Counters,
+  checkpoint_size: Size,
+  serve: fn() fails error.Error,
+) {
   io.make_folders(path)
 
   // A server that has just been killed may take a moment to let go.
@@ -122,14 +162,17 @@ pub fn with_data(path: Path, counters: Counters, serve: fn() fails error.Error) 
   run_time = restore_counters(path, counters)
   folder = Folder { counters, origin: Clock.monotonic() - run_time }
   var log = folder.restore_ids(path, run_time)
-  log.disable_checkpoints()
+  log.set_checkpoint_size(checkpoint_size)
   with Wal = edit log {
     tasks.cancel_when(
       () => tasks.cancel_when(
-        () => if saves.wait(saves.Saves.ask()) { serve() },
-        () => folder.save_changes(),
+        () => if catch_up() { serve() },
+        () => tasks.cancel_when(() => folder.save_changes(), () => folder.shrink_after_floods()),
       ),
-      () => wal.run_writer(_ => false, _ => false),
+      () => wal.run_writer(
+        checkpoint => folder.write_checkpoint(checkpoint),
+        encoded => bytes.try_decode<Record>(encoded) is not none,
+      ),
     )
   }
 }

@@ -117,17 +117,23 @@ fn serve(options: Options, tokens: config.Tokens, counters: Counters) {
   })
 }
 
-// The exit code is 2 for a bad option or setting, and 1 for any other failure.
-fn main() {
+fn run(checkpoint_size: Size) {
   options = cli.read<Options>("counters")
   tokens = config.tokens_from_env("OPERATORS")
   counters = Counters.new(options.max_shards, options.id_window, options.max_counters)
   is_saving = options.data is not none
   with Stripes = stripes.new(is_saving), Journal = journal.new(), Saves = saves.new(is_saving) {
     match options.data {
-      some(folder) =>
-        data_folder.with_data(folder.path(), counters, () => serve(options, tokens, counters))
+      some(folder) => data_folder.with_data(
+        folder.path(),
+        counters,
+        checkpoint_size,
+        () => serve(options, tokens, counters),
+      )
       none => serve(options, tokens, counters)
     }
   }
 }
+
+// The exit code is 2 for a bad option or setting, and 1 for any other failure.
+fn main() { run(checkpoint_size: 4_000_000) }

@@ -1,8 +1,8 @@
 // These tests run the real main on a simulated network and clock.
 import tasks
 import server/scenarios {
-  checkpoint, close, connect_to, kill, move_clock, power_loss, run_command, send_sigterm,
-  set_disk_fault, start, udp_connect_to, wait, write_bytes,
+  checkpoint, close, connect_to, count_files_containing, kill, move_clock, power_loss, run_command,
+  send_sigterm, set_disk_fault, start, udp_connect_to, wait, write_bytes,
 }
 
 with scenarios
@@ -453,5 +453,97 @@ test "no reply is sent before the disk has what it shows" {
     set_disk_fault(:ok)
     wait(5s)
     expect send("get g n", "late reader") == "total g 1 split 2\n"
+  })
+}
+
+// This server makes a checkpoint every few records.
+fn with_checkpoints(extra: [Text] = [], scenario: fn()) {
+  scenarios.run(() => {
+    run(checkpoint_size: 1) catch _ { return 1 }
+    0
+  }, settings: saving(extra), scenario)
+}
+
+test "a checkpoint keeps totals, pins and ids, and drops the ids that have expired" {
+  stop = each(Stop.all)
+  with_checkpoints(["--id-window", "20s"], () => {
+    expect send("add expired views 5") == "ok expired counted\n"
+    for command in ["pin sale 4", "pin likes 2", "unpin likes"] {
+      expect operate(command) == "ok\n"
+    }
+
+    wait(15s)
+    expect send("add recent sale 7") == "ok recent counted\n"
+    wait(6s)
+    for turn in 0..20 { expect send("add r{turn} views 1") == "ok r{turn} counted\n" }
+    expect count_files_containing("expired") == 0 and count_files_containing("recent") > 0
+
+    restart(stop, ["--max-counters", "3"])
+    expect send("add recent sale 7") == "ok recent duplicate\n"
+    expect send("get g views") == "total g 25 whole 1\n"
+    expect send("get g sale") == "total g 7 split 4\n"
+    expect send("get g likes") == "total g 0 whole 1\n"
+    expect send("add new fourth 1") == "refused new full\n"
+  })
+}
+
+// Returns none if no reply came. Each request has a client of its own, so that a late reply isn't
+// taken for another's.
+fn read_total(id: Str) -> u64? {
+  ["total", _, total, ..] = send("get {id} n", id).words().list()[..] else return none
+  total.to_u64()
+}
+
+// Each amount is a different bit, so a total shows exactly which increments it holds.
+fn add_bit(bit: Int, client: Str) -> Bool {
+  send("add r{bit} n {1 << (2 * bit)}", "{client}-{bit}").starts_with("ok r{bit} ")
+}
+
+test "whatever fails, nothing that was acknowledged or read is lost, and a resend counts once" {
+  set_time_limit(120s)
+  with_checkpoints(["--id-window", "24h"], () => {
+    expect operate("pin n 2") == "ok\n" and operate("pin lifted 2") == "ok\n"
+    (acknowledged, reads, replies) = simulate(
+      () => tasks.all(
+        () => tasks
+          .map_index(3, client => {
+            List.filled_by(2, turn => add_bit(2 * client + turn, "first"))
+          })
+          .flatten(),
+        () => List.filled_by(2, turn => read_total("read{turn}") else 0),
+        () => control("auth {token}\npin n 3\nunpin lifted\n").count("ok"),
+      )
+    )
+
+    restart(:power_loss, ["--id-window", "24h"])
+    kept = read_total("kept") else panic("no total")
+    for bit, is_acknowledged in acknowledged {
+      expect not is_acknowledged or (kept & (u64(1) << (2 * bit))) != 0
+    }
+
+    expect reads.all(total => (kept & total) == total)
+    report = operate("report")
+    expect report.contains("shards n 3 pinned")
+      or (replies < 2 and report.contains("shards n 2 pinned"))
+    expect replies < 3 or not report.contains("lifted")
+
+    for bit in 0..6 { expect add_bit(bit, "again") }
+    expect read_total("last") == 0b0101_0101_0101
+  })
+}
+
+test "whatever fails during a restart, the next one has everything" {
+  set_time_limit(120s)
+  with_checkpoints(["--id-window", "24h"], () => {
+    expect operate("pin n 2") == "ok\n" and add_bit(0, "first") and add_bit(1, "first")
+    simulate(() => {
+      restart(:kill, ["--id-window", "24h"])
+      _ = add_bit(2, "first")
+    })
+
+    restart(:power_loss, ["--id-window", "24h"])
+    for bit in 0..3 { expect add_bit(bit, "again") }
+    expect send("get g n") == "total g 21 split 2\n"
+    expect send("add r0 n 1") == "ok r0 duplicate\n"
   })
 }

@@ -34,6 +34,34 @@ pub fn Counters.take_changes(self) -> Snapshot {
   }
 }
 
+// Visits every counter and id that's there throughout, in small parts, so that it takes little
+// memory and clients hardly wait. The parts are from different moments, and may overlap. Returns
+// false as soon as `visit` does.
+pub fn Counters.each_part(self, visit: fn(take Snapshot) -> Bool) -> Bool {
+  for stripe in 0..stripe_count {
+    var position: Size = Size.max_items()
+    while position > 0 {
+      (start, names) = Stripes.names_before(stripe, position)
+      position = start
+      counters = names.filter(name => @stripe_of(name) == stripe).map(name => {
+        row = @row(name)
+        atomic Stripes[row[0], ..row] { @state_of(row, name) }
+      })
+
+      if not visit(Snapshot { counters }) { return false }
+    }
+
+    position = Size.max_items()
+    while position > 0 {
+      (start, ids) = Stripes.ids_before(stripe, position)
+      position = start
+      if not visit(Snapshot { ids }) { return false }
+    }
+  }
+
+  true
+}
+
 pub fn Counters.id_count(self) -> Int {
   var count = 0
   for stripe in 0..stripe_count { count += Stripes.id_count(stripe) }

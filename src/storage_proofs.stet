@@ -24,7 +24,9 @@ Unlocked is Stripes {
     take_unsaved,
     restore_id,
     sort_restored,
-    id_count
+    id_count,
+    names_before,
+    ids_before
 
   fn shard(self, stripe: Int, name: Str) -> Shard? { @stripes[stripe].shard(stripe, name) }
 

@@ -8,6 +8,9 @@ import ./traffic { Busy, Traffic }
 // No two shards of a counter are in the same stripe.
 pub const stripe_count = shards.max_shards
 
+// How many entries are copied at a time for a checkpoint. That's 75 KB of the longest.
+const part_size = 64
+
 // The first argument of each operation picks the stripe.
 pub locked port Stripes = Stripe {
   shard,
@@ -30,6 +33,8 @@ pub locked port Stripes = Stripe {
   restore_id,
   sort_restored,
   id_count,
+  names_before,
+  ids_before,
 }
 
 // How many shards a counter's increments have to choose from, and whether an operator fixed that.
@@ -199,6 +204,28 @@ fn Stripe.sort_restored(edit self, _stripe: Int) {
 }
 
 fn Stripe.id_count(self, _stripe: Int) -> Size { @receipts.by_id.size }
+
+// Returns the last few entries before that position, and the position of the first of them.
+//
+// A table can be read like that from its end to its start, while it changes. An entry only ever
+// moves toward the start, into the place of one that's removed, so none is missed.
+fn entries_before<V: Copy>(entries: Map<Text, V>, position: Size) -> (Size, List<(Text, V)>) {
+  end = min(position, entries.size)
+  start = max(end - part_size, 0)
+  (
+    start,
+    List.filled_by(end - start, n => (entries.key_at(start + n), entries.value_at(start + n))),
+  )
+}
+
+fn Stripe.names_before(self, _stripe: Int, position: Size) -> (Size, List<Text>) {
+  (start, slots) = entries_before(@shards, position)
+  (start, slots.map(((name, _)) => name))
+}
+
+fn Stripe.ids_before(self, _stripe: Int, position: Size) -> (Size, List<(Text, Receipt)>) {
+  entries_before(@receipts.by_id, position)
+}
 
 fn Stripe.forget_expired(edit self, _stripe: Int, now: MonotonicTime) {
   claim @receipts.is_left_of(old @receipts, now)
