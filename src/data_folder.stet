@@ -6,6 +6,8 @@
 import bytes { Bytes }
 import error
 import io
+import runtime
+import serving
 import tasks
 import server/wal { Wal }
 import ./counters { CounterState, Counters, Snapshot }
@@ -15,6 +17,10 @@ import ./saves { Saves }
 
 const log_name = "counters"
 
+// This file is made once the log has its first record. A log that's gone or empty after that would
+// otherwise be taken for a new one.
+const marker_name = "started"
+
 // While any id is within its window, the run time is saved about this often, even if nothing
 // changes.
 const clock_period = 500ms
@@ -22,10 +28,38 @@ const clock_period = 500ms
 // Fewer ids than this take too little of the folder to be worth a checkpoint when they expire.
 const many_ids = 10_000
 
+// What may be restored under a lower memory limit than the last. Counters and pins have to leave
+// room for increments, as pins do in a running server. Ids expire, so they only have to leave room
+// to work.
+const max_memory_percent_for_counters = 60
+const max_memory_percent_with_ids = 75
+
 data SavedId { id: Str, name: Str, amount: u64, expires: Duration }
 
 // A counter's state replaces any earlier one. So totals don't depend on ids that have expired.
-data Record is Bytes { run_time: Duration, counters: List<CounterState>, ids: List<SavedId> }
+data Record is Bytes {
+  run_time: Duration,
+  memory_limit: Int? = none,
+  counters: List<CounterState>,
+  ids: List<SavedId>,
+}
+
+// How things stood at the last record.
+data LastRun { run_time: Duration = 0s, memory_limit: Int? = none }
+
+// What fitted a limit once is never refused under it, though it may not take quite the same room.
+fn LastRun.had_more_memory(self) -> Bool {
+  runtime.read(:memory_limit) is some(limit) and limit < (@memory_limit else Int.max_value())
+}
+
+fn refuse(reason: LogLine) -> never {
+  Log.line("can't start: {reason}")
+  tasks.quit(1)
+}
+
+fn refuse_if_memory_is_past(percent: Int) {
+  if serving.lasts_past(percent, 0) { refuse("the saved data doesn't fit the memory limit") }
+}
 
 // `origin` is when the run time would have been 0, had the server never stopped.
 type Folder { counters: Counters, origin: MonotonicTime }
@@ -40,25 +74,37 @@ fn Folder.encode(self, take snapshot: Snapshot) -> List<u8> {
 
   bytes.encode(Record {
     run_time: Clock.monotonic() - @origin,
+    memory_limit: runtime.read(:memory_limit),
     counters: take snapshot.counters,
     ids,
   })
 }
 
-// Restores the counters and their pins, without changing the folder. Returns the last run time.
-fn restore_counters(path: Path, counters: Counters) -> Duration {
-  var run_time = 0s, pinned = Map<Text, CounterState>()
+// Restores the counters and their pins, without changing the folder.
+fn restore_counters(path: Path, counters: Counters) -> LastRun {
+  var last = LastRun {}, has_records = false, pinned = Map<Text, CounterState>()
   wal.read(path, log_name, encoded => {
     record = bytes.try_decode<Record>(encoded) else return false
-    run_time = max(run_time, record.run_time)
+    has_records = true
+    last = LastRun {
+      run_time: max(last.run_time, record.run_time),
+      memory_limit: record.memory_limit,
+    }
+
     for state in record.counters {
       // A pin that was lifted later mustn't take memory, or be held against the ceiling.
       if state.pin is none { pinned.swap_remove(state.name) } else { pinned[state.name] = state }
       counters.restore(CounterState { ..state, pin: none }) catch _ { return false }
     }
 
+    // The last limit isn't known yet, but under its own, no run's counters come near this.
+    refuse_if_memory_is_past(max_memory_percent_with_ids)
     true
   }) catch error.Error { cause: :missing, .. } {}
+
+  if not has_records and io.exists("{path}/{marker_name}") {
+    refuse("the saved data in {path} is missing")
+  }
 
   for name, state in pinned {
     counters.restore(state) catch _ {
@@ -66,21 +112,25 @@ fn restore_counters(path: Path, counters: Counters) -> Duration {
       io.print_error("{name} is pinned at {state.pin else 1} shards, which is above --max-shards")
       tasks.quit(2)
     }
+
+    if last.had_more_memory() { refuse_if_memory_is_past(max_memory_percent_for_counters) }
   }
 
-  run_time
+  if last.had_more_memory() { refuse_if_memory_is_past(max_memory_percent_for_counters) }
+  last
 }
 
-// Restores the ids that were within their windows at `run_time`, and opens the log for writing.
-fn Folder.restore_ids(self, path: Path, run_time: Duration) -> wal.Writer {
+// Restores the ids that were still within their windows, and opens the log for writing.
+fn Folder.restore_ids(self, path: Path, last: LastRun) -> wal.Writer {
   log = wal.open(path, log_name, encoded => {
     record = bytes.try_decode<Record>(encoded) else return false
     for saved in record.ids {
-      if saved.expires <= run_time { continue }
+      if saved.expires <= last.run_time { continue }
       receipt = Receipt { name: saved.name, amount: saved.amount, expires: @origin + saved.expires }
       @counters.restore_id(saved.id, receipt)
     }
 
+    if last.had_more_memory() { refuse_if_memory_is_past(max_memory_percent_with_ids) }
     true
   })
 
@@ -117,6 +167,7 @@ fn Folder.save_changes(self) {
 // Returns false if it's canceled. The rounds go on meanwhile, and a restart reads their records
 // after these.
 fn Folder.write_checkpoint(self, checkpoint: wal.Checkpoint) -> Bool {
+  checkpoint.put(@encode(Snapshot {}))  // The log is never empty, even with no counters.
   is_whole = @counters.each_part(part => {
     if part != Snapshot {} { checkpoint.put(@encode(part)) }
     checkpoint.yield_now()
@@ -137,10 +188,14 @@ fn Folder.shrink_after_floods(self) {
   }
 }
 
-// Checkpoints that are due after each of a run of crashes would otherwise never be made.
-fn catch_up() -> Bool {
+// Returns once all that was restored is safely on the disk, or returns false if it's canceled.
+fn get_ready(path: Path) -> Bool {
+  // Otherwise a server that kept crashing might never finish one, and the log would keep growing.
   if wal.is_checkpoint_due() { _ = wal.checkpoint_now() }
-  saves.wait(Saves.ask())
+
+  if not saves.wait(Saves.ask()) { return false }
+  io.save("{path}/{marker_name}", "") catch e { refuse("{e}") }
+  true
 }
 
 // Restores what the folder holds, and then saves the changes on this thread while `serve` runs. The
@@ -155,18 +210,18 @@ pub fn with_data(
 
   // A server that has just been killed may take a moment to let go.
   _lock = io.lock("{path}/", 1s) catch io.Error { reason: :busy, .. } {
-    Log.line("another server is using {path}")
-    tasks.quit(1)
+    refuse("another server is using {path}")
   }
 
-  run_time = restore_counters(path, counters)
-  folder = Folder { counters, origin: Clock.monotonic() - run_time }
-  var log = folder.restore_ids(path, run_time)
+  // Left to itself, damage would have an exit code of its own.
+  last = restore_counters(path, counters) catch e { refuse("{path}: {e}") }
+  folder = Folder { counters, origin: Clock.monotonic() - last.run_time }
+  var log = folder.restore_ids(path, last) catch e { refuse("{path}: {e}") }
   log.set_checkpoint_size(checkpoint_size)
   with Wal = edit log {
     tasks.cancel_when(
       () => tasks.cancel_when(
-        () => if catch_up() { serve() },
+        () => if get_ready(path) { serve() },
         () => tasks.cancel_when(() => folder.save_changes(), () => folder.shrink_after_floods()),
       ),
       () => wal.run_writer(

@@ -1,8 +1,9 @@
 // These tests run the real main on a simulated network and clock.
 import tasks
 import server/scenarios {
-  checkpoint, close, connect_to, count_files_containing, kill, move_clock, power_loss, run_command,
-  send_sigterm, set_disk_fault, start, udp_connect_to, wait, write_bytes,
+  checkpoint, close, connect_to, count_files_containing, kill, move_clock, power_loss,
+  read_file_bytes, remove_file, run_command, send_sigterm, set_disk_fault, start, udp_connect_to,
+  wait, write_bytes, write_file,
 }
 
 with scenarios
@@ -399,7 +400,7 @@ test "a lower ceiling refuses a start if a pin is above it, and a lower quota ke
     expect send("add r1 b 0") == "ok r1 counted\n"
     expect send("add r2 c 9") == "ok r2 counted\n"
     kill()
-    refused = run_command(saving(["--max-shards", "2"]).filter(word => not word.has('=')).join(" "))
+    refused = refused_start(["--max-shards", "2"])
     expect refused.exit_code == 2 and refused.stderr.starts_with("a is pinned at 4 shards")
 
     start(saving(["--max-counters", "3", "--max-shards", "4"]))
@@ -545,5 +546,82 @@ test "whatever fails during a restart, the next one has everything" {
     for bit in 0..3 { expect add_bit(bit, "again") }
     expect send("get g n") == "total g 21 split 2\n"
     expect send("add r0 n 1") == "ok r0 duplicate\n"
+  })
+}
+
+// Runs a server that's expected not to start, and returns its exit code and its log.
+fn refused_start(extra: [Text] = []) -> scenarios.CommandResult {
+  run_command(saving(extra).filter(word => not word.has('=')).join(" "))
+}
+
+const log_files: List<Text> = ["kept/votes/counters.0", "kept/votes/counters.1"]
+
+test "a second server on the folder is refused, and the first goes on" {
+  with_data(() => {
+    expect send("add r1 n 1") == "ok r1 counted\n"
+    second = refused_start()
+    expect second.exit_code == 1 and second.stderr.contains("another server")
+    expect send("add r2 n 1") == "ok r2 counted\n"
+    restart(:kill)
+    expect send("get g n") == "total g 2 whole 1\n"
+  })
+}
+
+test "a folder that can't be made is refused" {
+  scenarios.run(main, autostart: false, settings: saving(), files: [("kept", "a file")], () => {
+    refused = refused_start()
+    expect refused.exit_code == 1 and refused.stderr.contains("kept")
+  })
+}
+
+type Damage = changed_byte | emptied | removed
+
+test "damage is refused, and the start that finds it changes nothing" {
+  damage = each(Damage.all)
+  is_clean = each(true, false)
+  with_data(() => {
+    for turn in 0..20 {
+      expect send("add r{turn} name{turn} 1") == "ok r{turn} counted\n"
+    }
+
+    if is_clean { send_sigterm() } else { kill() }
+    for file in log_files {
+      var contents = read_file_bytes(file) else panic("the log is missing")
+      match damage {
+        :changed_byte => {
+          if contents.find_bytes("name9") is some(at) { contents[at] = 'N' }
+          write_file(file, contents)
+        }
+        :emptied => write_file(file, "")
+        :removed => remove_file(file)
+      }
+    }
+
+    before = log_files.map(file => read_file_bytes(file))
+    refused = refused_start()
+    expect refused.exit_code == 1 and refused.stderr.contains("can't start")
+    expect log_files.map(file => read_file_bytes(file)) == before
+  })
+}
+
+test "a server that can't save stops within a minute, and has acknowledged nothing more" {
+  fault: scenarios.DiskFault = each(:full, :error, :slow(2m))
+  with_data(["--id-window", "1h"], () => {
+    expect send("add r1 n 1") == "ok r1 counted\n"
+    since = checkpoint()
+    set_disk_fault(fault)
+
+    // The log has a little room in hand, which a full disk doesn't take away.
+    var acknowledged = 1
+    while send("add r{acknowledged + 1} {"n".repeat(1000)} 1") != "" { acknowledged += 1 }
+    wait(59s)
+    expect since.exit_codes() == [1] and since.was_logged("can't save")
+
+    set_disk_fault(:ok)
+    power_loss()
+    start(saving())
+    expect send("get g n") == "total g 1 whole 1\n"
+    expect send("add r{acknowledged + 1} {"n".repeat(1000)} 1").starts_with("ok")
+    expect send("get g {"n".repeat(1000)}") == "total g {acknowledged} whole 1\n"
   })
 }
