@@ -1,9 +1,8 @@
 // Checks the built server, for what a simulation can't show: real sockets, cores and memory.
 import net
 import settings
-import streams
 import tasks
-import ./server { ask, connect, operate, token, wait_until, with_server }
+import ./server { ask, connect, operate, pin_until_full, wait_until, with_server }
 
 type Progress { sent: Int = 0, acknowledged: Int = 0 }
 
@@ -129,21 +128,6 @@ fn check_recovery_from_splits(port: net.Port) {
   wait_until("room for a new name", () => ask(socket, "add", "late", "likes 1")[0] == "ok")
 }
 
-// Pins one name after another, until that's refused for lack of room.
-fn pin_until_full(port: net.Port, names: [Text], shard_count: Int) {
-  connection = net.connect("127.0.0.1", port)
-  var reader = streams.LineReader.new(4096)
-  for command in ["auth {token}"] + names.map(name => "pin {name} {shard_count}") {
-    connection.add("{command}\n")
-    if not connection.next_line(edit reader) { panic("the control connection was closed") }
-    reply = reader.line().utf8_lossy()
-    if reply == "refused full" { return }
-    if reply != "ok" { panic("a pin got {reply}") }
-  }
-
-  panic("the pins never filled the memory")
-}
-
 // However many counters are pinned, there's room for thousands of ids, and an operator can undo it.
 fn check_room_after_pins(port: net.Port, name_size: Int, shard_count: Int) {
   Log.line("pinning names of {name_size} bytes at {shard_count} shards")
@@ -153,7 +137,7 @@ fn check_room_after_pins(port: net.Port, name_size: Int, shard_count: Int) {
     if ask(socket, "add", "{number}", "{name} 1")[0] != "ok" { panic("a name was refused") }
   }
 
-  pin_until_full(port, names, shard_count) catch e { panic("pinning: {e}") }
+  _ = pin_until_full(port, names, shard_count) catch e { panic("pinning: {e}") }
   for turn in 0..5000 {
     if ask(socket, "add", "v{turn}", "views 1")[0] != "ok" { panic("increment {turn} was refused") }
   }

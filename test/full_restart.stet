@@ -1,0 +1,158 @@
+// Checks that the built server keeps counting while it saves with its memory full, and that it then
+// restarts. slow/saving.stet does so for longer.
+import io
+import net
+import settings
+import tasks
+import ./server { Machine, ask, check_exit, connect, kill, launch, operate, start, stop }
+
+// Calls `send` with each number below `count`, from many clients at once. A client stops when that
+// returns false. Returns the numbers for which it returned true.
+pub fn send_many(
+  port: net.Port,
+  count: Int,
+  client_count: Int = 32,
+  send: concurrent fn(net.Socket, Int) -> Bool,
+) -> List<Int> {
+  tasks
+    .map_index(client_count, client => {
+      socket = connect(port)
+      var done = List<Int>()
+      for number in client..count by client_count {
+        if not send(socket, number) { break }
+        done.push(number)
+      }
+
+      done
+    })
+    .flatten()
+}
+
+pub fn add(socket: net.Socket, id: Str, name: Str) -> Text {
+  ask(socket, "add", id, "{name} 1", patience: 30s)[2]
+}
+
+// Makes about as many counters as the server will ever accept, each with a total of 1.
+fn fill(port: net.Port, name_size: Int) -> List<Text> {
+  var names = List<Text>()
+  for round in 0..9 {
+    made = send_many(
+      port,
+      1_000_000,
+      (socket, number) => add(
+        socket,
+        "new{round}-{number}",
+        (10 * number + round).zero_pad(name_size),
+      ) == "counted",
+    )
+    names.append(made.map(number => (10 * number + round).zero_pad(name_size)))
+    _ = tasks.sleep(2s)
+    if made.size <= names.size / 20 { break }
+  }
+
+  if names.size < 3000 {
+    panic("only {names.size} names of {name_size} bytes were accepted")
+  }
+
+  names
+}
+
+// Returns the numbers of the increments, every one of which has to be counted.
+fn use_in_turn(port: net.Port, names: [Text], rate: Int, seconds: Int) -> List<Int> {
+  begun = Clock.monotonic()
+  send_many(port, rate * seconds, (socket, turn) => {
+    _ = tasks.sleep(begun + turn * 1s / rate - Clock.monotonic())
+    reply = add(socket, "use{turn}", names[turn % names.size])
+    if reply != "counted" {
+      panic("with {names.size} names, second {turn / rate} had {reply}")
+    }
+
+    true
+  })
+}
+
+// Fills the memory with counters, and then with ids. With `has_pins`, pins take their share too.
+pub fn check_restart_when_full(
+  port: net.Port,
+  name_size: Int,
+  rate: Int,
+  seconds: Int,
+  has_pins: Bool = false,
+) {
+  folder = "full-{name_size}"
+  machine = Machine { memory: "40MB" }
+  first = start(port, ["--data", folder, "--id-window", "1s"], machine)
+  names = fill(port, name_size)
+  pin_count = if has_pins { server.pin_until_full(port, names, 8) } else { 0 }
+  used = use_in_turn(port, names, rate, seconds)
+  kill(first)
+
+  options: List<Text> = ["--data", folder, "--id-window", "1h"]
+  second = start(port, options, machine)
+  _ = tasks.sleep(2s)
+  kept = send_many(
+    port,
+    1_000_000,
+    (socket, turn) => add(socket, "kept{turn}", names[turn % names.size]) == "counted",
+  )
+  if kept.size < 1000 { panic("there was room for only {kept.size} ids") }
+  kill(second)
+
+  // The counters are too much for the first limit, and the ids for the second.
+  check_exit(launch(port, options, Machine { memory: "16MB" }), 1)
+  check_exit(launch(port, options, Machine { memory: "30MB" }), 1)
+
+  var totals = List.filled(names.size, 1)
+  for turn in used + kept { totals[turn % names.size] += 1 }
+  third = start(port, options, Machine { ..machine, cores: "16" })
+  right = send_many(
+    port,
+    names.size,
+    (socket, index) => ask(socket, "get", "g{index}", names[index])[2] == "{totals[index]}",
+  )
+  known = send_many(
+    port,
+    kept.size,
+    (socket, index) => add(socket, "kept{kept[index]}", names[kept[index] % names.size])
+      == "duplicate",
+  )
+  if right.size != names.size or known.size != kept.size { panic("a total or an id was lost") }
+  if operate(port, "report").count(line => line.ends_with(" 8 pinned")) != pin_count {
+    panic("a pin was lost")
+  }
+
+  stop(third)
+  Log.line(
+    "{names.size} names of {name_size} bytes, {pin_count} pins and {kept.size} ids came back"
+  )
+}
+
+pub fn folder_size(folder: Path) -> Int {
+  io.list(folder).sum(entry => entry.stat.size) catch e { panic("{e}") }
+}
+
+// Once a flood's ids have expired, the folder is small again, and a lower limit will do.
+fn check_shrinking(port: net.Port) {
+  options: List<Text> = ["--data", "flood", "--id-window", "5s"]
+  first = start(port, options, Machine { memory: "256M" })
+  _ = send_many(
+    port,
+    60_000,
+    (socket, number) => add(socket, number.zero_pad(128), "views") == "counted",
+  )
+  server.wait_until("a small folder", () => folder_size("flood") < 1_500_000)
+  kill(first)
+
+  second = start(port, options, Machine { memory: "16MB" })
+  if ask(connect(port), "get", "g", "views")[2] != "60000" { panic("wrong total") }
+  stop(second)
+}
+
+fn main() {
+  port = settings.port("PORT") else panic("PORT isn't set")
+  _ = tasks.all(
+    () => check_restart_when_full(port, name_size: 20, rate: 4000, seconds: 3),
+    () => check_restart_when_full(port + 1, name_size: 1024, rate: 500, seconds: 3, has_pins: true),
+    () => check_shrinking(port + 2),
+  )
+}
