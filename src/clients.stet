@@ -81,6 +81,8 @@ pub fn serve(socket: net.Socket, counters: Counters, core: Size) {
 // Sends no reply until the changes behind it are saved. That goes for a read or a resend too, which
 // may have seen a change that another core has only just made.
 pub fn serve_saving(socket: net.Socket, counters: Counters, core: Size, core_count: Int) {
+  claim never uses Udp.reply except [outbox.send_when_saved]
+
   with Outbox = outbox.new(core_count) {
     tasks.cancel_when(
       () => answer_each(socket, counters, core, outbox.hold),

@@ -206,7 +206,10 @@ fn Counters.add_to_shard(self, increment: Increment, core: Size) -> Outcome? {
 fn Counters.add_to_counter(self, increment: Increment) -> Outcome {
   id_stripe = @stripe_of(increment.id)
   row = @row(increment.name)
-  atomic Stripes[0, id_stripe, ..row] {
+
+  // As in `read`, the proof that the locks are held needs the keys in this form.
+  others: List<StripeIndex> = [0, id_stripe]
+  atomic Stripes[row[0], ..others, ..row] {
     now = Clock.monotonic()
     if Stripes.recall(id_stripe, increment, now) is some(outcome) { return outcome }
     var counter = @gather(row, increment.name)

@@ -140,6 +140,10 @@ fn Folder.restore_ids(self, path: Path, last: LastRun) -> wal.Writer {
 
 // Returns false if it's canceled first.
 fn write(record: [u8]) -> Bool {
+  claim if result {
+    last wal.write(record) returned number and wal.wait_synced(number) returned true
+  }
+
   number = wal.write(record) catch reason { saves.give_up("{reason}") }
   if wal.wait_synced(number) { return true }
   if not tasks.is_canceled() { saves.give_up("a write didn't reach the disk") }
@@ -167,6 +171,11 @@ fn Folder.save_changes(self) {
 // Returns false if it's canceled. The rounds go on meanwhile, and a restart reads their records
 // after these.
 fn Folder.write_checkpoint(self, checkpoint: wal.Checkpoint) -> Bool {
+  claim before Saves.ask() { Counters.each_part returned true }
+  claim if result {
+    last Saves.ask returned ticket and saves.wait(ticket) returned true
+  }
+
   checkpoint.put(@encode(Snapshot {}))  // The log is never empty, even with no counters.
   is_whole = @counters.each_part(part => {
     if part != Snapshot {} { checkpoint.put(@encode(part)) }

@@ -36,6 +36,10 @@ claim never uses Counters.unpin except [operators.handle_connection]
 claim never uses Counters.restore except [data_folder.restore_counters]
 claim never uses Stripes.restore_id except [data_folder.Folder.restore_ids]
 
+// Only the rounds of saving take the changes, or say that they're saved.
+claim never uses Stripes.take_unsaved except [data_folder.Folder.save_changes]
+claim never uses Saves.finish except [data_folder.Folder.save_changes]
+
 // Traffic only ages on the thread that resizes, so a merge never finds some shards a step behind.
 claim never uses Stripes.end_interval except [rebalancer.run]
 

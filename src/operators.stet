@@ -66,10 +66,20 @@ pub fn handle_connection(
 
     // A bad line closes the connection, since the peer may be speaking some other protocol.
     command = parse_command(line) else return connection.send("refused malformed\n")
-    reply = run_command(command, operator, counters)
-    if not saves.wait(Saves.ask()) { fail listener.EndReason.aborted }
-    connection.send(reply)
+    connection.send(run_and_save(command, operator, counters))
   }
+}
+
+// Returns the reply once the changes behind it are saved.
+fn run_and_save(command: Command, operator: Str, counters: Counters) -> Text {
+  claim before Saves.ask() { run_command returned _ }
+  claim if succeeds {
+    last Saves.ask returned ticket and saves.wait(ticket) returned true
+  }
+
+  reply = run_command(command, operator, counters)
+  if not saves.wait(Saves.ask()) { fail listener.EndReason.aborted }
+  reply
 }
 
 fn run_command(command: Command, operator: Str, counters: Counters) -> Text {

@@ -44,14 +44,33 @@ fn Replies.has_room(self) -> Bool { @room > 0 }
 // Returns once there's room for another. Requests wait in the socket meanwhile, so a slow disk
 // can't make them fill the memory.
 pub fn hold(to: net.Peer, take reply: Text, request_size: Size) {
+  claim before Outbox.push(held) {
+    held.to == to
+      and held.reply == reply
+      and last Saves.ask returned ticket
+      and held.ticket == ticket
+  }
+
   Outbox.push(Held { to, reply, ticket: Saves.ask(), size: request_size + request_overhead })
   _ = changed.core_local().wait_until(() => Outbox.has_room())
 }
 
+// Returns false if it's canceled first.
+fn send(socket: net.Socket, held: Held) -> Bool {
+  claim before Udp.reply(_, to, reply) {
+    to == held.to and reply == held.reply and saves.wait(held.ticket) returned true
+  }
+
+  if not saves.wait(held.ticket) { return false }
+  _ = Udp.reply(socket, held.to, held.reply)
+  true
+}
+
 // Returns once it's canceled. The replies that are left are like ones that were lost.
 pub fn send_when_saved(socket: net.Socket) {
-  while changed.core_local().wait_for_item(() => Outbox.pop()) is :ok(held)
-      and saves.wait(held.ticket) {
-    _ = Udp.reply(socket, held.to, held.reply)
+  claim never uses Udp.reply except [send]
+
+  while changed.core_local().wait_for_item(() => Outbox.pop()) is :ok(held) {
+    if not send(socket, held) { return }
   }
 }

@@ -84,3 +84,10 @@ pub fn sweep_never_panics(counters: Counters, take state: List<Stripe>, now: Mon
 
   with Stripes = state { counters.sweep(now) }
 }
+
+pub fn take_changes_never_panics(counters: Counters, take state: List<Stripe>) {
+  proved require state.size == stripe_count
+  claim never panics except [Counters.assemble]
+
+  with Stripes = state { _ = counters.take_changes() }
+}

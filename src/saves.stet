@@ -43,6 +43,8 @@ fn Rounds.is_saved(self, ticket: Ticket) -> Bool { ticket.round <= @finished }
 
 // Returns true once the ticket's changes are on the disk, or false if this task is canceled.
 pub fn wait(ticket: Ticket) -> Bool {
+  claim if result { Saves.is_saved(ticket) returned true }
+
   if round_finished.wait_until(max_wait, () => Saves.is_saved(ticket)) { return true }
 
   // A write to a disk that has hung blocks the thread that saves, so only a waiter can tell.

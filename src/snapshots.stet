@@ -9,6 +9,11 @@ pub data Snapshot { counters: List<CounterState> = [], ids: List<(Text, Receipt)
 // The caller has to hold the row.
 fn Counters.state_of(self, row: [StripeIndex], name: Str) -> CounterState {
   proved require @is_row(row, name)
+  claim last Counters.gather(self, _, name) returned found
+    and last Stripes.route(_, name) returned route
+    and result.name == name
+    and result.total == found.total()
+    and result.pin == if route.is_pinned { found.shards.size } else { none }
 
   counter = @gather(row, name)
   pin = if Stripes.route(row[0], name).is_pinned { counter.shards.size } else { none }
@@ -72,6 +77,21 @@ pub fn Counters.id_count(self) -> Int {
 // of memory either, so the caller has to watch that. A later call can replace a state, unless that
 // had a pin.
 pub fn Counters.restore(self, state: CounterState) fails ResizeError {
+  claim before Counters.scatter(_, _, stored_name, stored, _) {
+    stored_name == state.name
+      and stored.total() == state.total
+      and stored.shards.size == (state.pin else 1)
+  }
+
+  claim before reroute(routed, route) {
+    routed == state.name and route.is_pinned and state.pin == route.shard_count
+  }
+
+  // It's done in full, unless the pin is one that this server doesn't allow.
+  claim fails == (state.pin is some(pinned) and not (1 <= pinned <= @ceiling))
+  claim Counters.scatter.calls.size == if succeeds { 1 } else { 0 }
+  claim reroute.calls.size == if succeeds and state.pin is not none { 1 } else { 0 }
+
   name = state.name
   var counter = Counter.new(@ceiling)
   if not counter.try_add(state.total) { panic("an empty counter has room for any amount") }

@@ -68,6 +68,7 @@ pub type Stripe {
   unsaved: Unsaved = Unsaved {},
 }
   claim every method except [set_shard, try_add, end_interval] { @shards == old @shards }
+  claim every method except [remember, set_route, take_unsaved] { @unsaved == old @unsaved }
   claim every method except [set_route] { @routes == old @routes }
   claim every method except [
     recall,
@@ -126,6 +127,13 @@ fn Stripe.set_route(edit self, stripe: Int, name: Str, route: Route) {
     other == name or @route(0, other) == (old self).route(0, other)
   }
 
+  claim @unsaved.ids == old @unsaved.ids
+  claim if @is_saving and stripe == 0 and (route.is_pinned or (old self).route(0, name).is_pinned) {
+    @unsaved.names == old @unsaved.names + [name]
+  } else {
+    @unsaved.names == old @unsaved.names
+  }
+
   if @is_saving and stripe == 0 {
     was_pinned = @routes.get(name) is some(was) and was.is_pinned
     if was_pinned or route.is_pinned { @unsaved.names.push(name) }
@@ -179,6 +187,15 @@ fn Stripe.remember(edit self, _stripe: Int, increment: Increment, expires: Monot
     id == increment.id or @receipts.by_id.get(id) == (old @receipts).by_id.get(id)
   }
 
+  // A counted id waits to be saved just as it's remembered, and pushes no other change out.
+  claim @unsaved.names == old @unsaved.names
+  claim @unsaved.ids
+    == if @is_saving {
+      old @unsaved.ids + [(increment.id, @receipts.by_id[increment.id])]
+    } else {
+      old @unsaved.ids
+    }
+
   @receipts.remember(increment, expires)
   if @is_saving {
     receipt = Receipt { name: increment.name, amount: increment.amount, expires }
@@ -186,7 +203,11 @@ fn Stripe.remember(edit self, _stripe: Int, increment: Increment, expires: Monot
   }
 }
 
-fn Stripe.take_unsaved(edit self, _stripe: Int) -> Unsaved { replace(edit @unsaved, Unsaved {}) }
+fn Stripe.take_unsaved(edit self, _stripe: Int) -> Unsaved {
+  claim result == old @unsaved
+
+  replace(edit @unsaved, Unsaved {})
+}
 
 fn Stripe.restore_id(edit self, _stripe: Int, id: Str, receipt: Receipt) {
   claim @receipts.by_id.get(id) == ((old @receipts).by_id.get(id) else receipt)
