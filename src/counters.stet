@@ -22,18 +22,33 @@ const max_memory_percent_for_new_names = 50
 // refused at 70%.
 const max_memory_percent_for_resizes = 60
 
+// Memory that something else needs now and then, in pages of 4 KB. Both limits above allow for it.
+type ReservedPages = Int where 0 <= it <= 1_000_000
+
 // Knows which stripes to use. The counters themselves are behind the Stripes port.
 pub type Counters {
   hasher: cores.Stripes,
   ceiling: ShardCount,
   id_window: Duration,
   max_counters: Size,
+  reserved_pages: ReservedPages,
 } where hasher.n == stripe_count
 
 type StripeIndex = Int where 0 <= it < stripe_count
 
-pub fn Counters.new(ceiling: ShardCount, id_window: Duration, max_counters: Size) -> Counters {
-  Counters { hasher: cores.Stripes.new(stripe_count), ceiling, id_window, max_counters }
+pub fn Counters.new(
+  ceiling: ShardCount,
+  id_window: Duration,
+  max_counters: Size,
+  reserved_pages: ReservedPages = 0,
+) -> Counters {
+  Counters {
+    hasher: cores.Stripes.new(stripe_count),
+    ceiling,
+    id_window,
+    max_counters,
+    reserved_pages,
+  }
 }
 
 fn Counters.stripe_of(self, key: Str) -> StripeIndex {
@@ -111,11 +126,11 @@ fn Counters.try_admit(self, row: [StripeIndex], name: Str) -> Bool {
   claim last Stripes.shard(@stripe_of(name), name) returned first
     and result == (first is not none or Stripes.try_admit(0, @max_counters) returned true)
   claim result
-    or serving.lasts_past(50, 0) returned true
+    or serving.lasts_past(50, @reserved_pages) returned true
     or Stripes.try_admit(0, @max_counters) returned false
 
   if Stripes.shard(row[0], name) is not none { return true }
-  not serving.lasts_past(max_memory_percent_for_new_names, 0)
+  not serving.lasts_past(max_memory_percent_for_new_names, @reserved_pages)
     and Stripes.try_admit(0, @max_counters)
 }
 
@@ -275,7 +290,7 @@ pub fn Counters.resize(self, name: Str, count: Int, cause: Cause) -> Change fail
       and last Stripes.route(0, name) returned was
       and if stored.shards.size > found.shards.size or (cause is :pin and was == Route {}) {
         last Stripes.pages_to_grow(_, name, _) returned pages
-          and serving.lasts_past(60, pages) returned false
+          and serving.lasts_past(60, pages + @reserved_pages) returned false
       }
   }
 
@@ -307,7 +322,7 @@ pub fn Counters.resize(self, name: Str, count: Int, cause: Cause) -> Change fail
     // Even a pin of one shard takes memory, for a route in every stripe.
     if count > from or (cause is :pin and route == Route {}) {
       pages = Stripes.pages_to_grow(0, name, max(count - from, 0))
-      if serving.lasts_past(max_memory_percent_for_resizes, pages) { fail :full }
+      if serving.lasts_past(max_memory_percent_for_resizes, pages + @reserved_pages) { fail :full }
     }
 
     if not @try_admit(row, name) { fail :full }

@@ -34,6 +34,15 @@ const many_ids = 10_000
 const max_memory_percent_for_counters = 60
 const max_memory_percent_with_ids = 75
 
+// The log's buffers take over 3 MB during a checkpoint. This is in pages of 4 KB.
+pub const reserved_pages = 1000
+
+// A busy core takes up to 200 KB, so more of them than the data was saved with might not leave that
+// room.
+const pages_per_core = 50
+const max_memory_percent_for_cores = 62
+const max_memory_percent_for_cores_with_ids = 85
+
 data SavedId { id: Str, name: Str, amount: u64, expires: Duration }
 
 // A counter's state replaces any earlier one. So totals don't depend on ids that have expired.
@@ -57,8 +66,19 @@ fn refuse(reason: LogLine) -> never {
   tasks.quit(1)
 }
 
-fn refuse_if_memory_is_past(percent: Int) {
-  if serving.lasts_past(percent, 0) { refuse("the saved data doesn't fit the memory limit") }
+fn refuse_if_memory_is_past(percent: Int, more_pages: Int = 0) {
+  if serving.lasts_past(percent, more_pages) {
+    refuse("the saved data doesn't fit the memory limit")
+  }
+}
+
+fn cores_that_fit(wanted: Int, percent: Int) -> Int {
+  var count = wanted
+  while count > 1 and serving.lasts_past(percent, reserved_pages + count * pages_per_core) {
+    count -= 1
+  }
+
+  count
 }
 
 // `origin` is when the run time would have been 0, had the server never stopped.
@@ -113,10 +133,15 @@ fn restore_counters(path: Path, counters: Counters) -> LastRun {
       tasks.quit(2)
     }
 
-    if last.had_more_memory() { refuse_if_memory_is_past(max_memory_percent_for_counters) }
+    if last.had_more_memory() {
+      refuse_if_memory_is_past(max_memory_percent_for_counters, reserved_pages)
+    }
   }
 
-  if last.had_more_memory() { refuse_if_memory_is_past(max_memory_percent_for_counters) }
+  if last.had_more_memory() {
+    refuse_if_memory_is_past(max_memory_percent_for_counters, reserved_pages)
+  }
+
   last
 }
 
@@ -208,12 +233,14 @@ fn get_ready(path: Path) -> Bool {
 }
 
 // Restores what the folder holds, and then saves the changes on this thread while `serve` runs. The
-// log grows by at least `checkpoint_size` bytes between checkpoints.
+// log grows by at least `checkpoint_size` bytes between checkpoints. `serve` is told how many of
+// the cores there's memory for.
 pub fn with_data(
   path: Path,
   counters: Counters,
   checkpoint_size: Size,
-  serve: fn() fails error.Error,
+  core_count: Int,
+  serve: fn(Int) fails error.Error,
 ) {
   io.make_folders(path)
 
@@ -224,13 +251,19 @@ pub fn with_data(
 
   // Left to itself, damage would have an exit code of its own.
   last = restore_counters(path, counters) catch e { refuse("{path}: {e}") }
+  beside_counters = cores_that_fit(core_count, max_memory_percent_for_cores)
   folder = Folder { counters, origin: Clock.monotonic() - last.run_time }
   var log = folder.restore_ids(path, last) catch e { refuse("{path}: {e}") }
+  usable_cores = cores_that_fit(beside_counters, max_memory_percent_for_cores_with_ids)
+  if usable_cores < core_count {
+    Log.line("there's only memory for {usable_cores} of {core_count} cores")
+  }
+
   log.set_checkpoint_size(checkpoint_size)
   with Wal = edit log {
     tasks.cancel_when(
       () => tasks.cancel_when(
-        () => if get_ready(path) { serve() },
+        () => if get_ready(path) { serve(usable_cores) },
         () => tasks.cancel_when(() => folder.save_changes(), () => folder.shrink_after_floods()),
       ),
       () => wal.run_writer(

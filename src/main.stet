@@ -95,14 +95,12 @@ fn serve_operators(
   if not has_listened { tasks.quit(1) }
 }
 
-fn serve(options: Options, tokens: config.Tokens, counters: Counters) {
+fn serve(options: Options, tokens: config.Tokens, counters: Counters, core_count: Int) {
   policy = Policy {
     ceiling: options.max_shards,
     split_rate: options.split_rate,
     cool_down: options.cool_down,
   }
-
-  core_count = config.core_count(options.listen.port, at_most: stripes.stripe_count)
 
   // The first thread is main's own, which is left to the saving, if there is any.
   first = if options.data is none { 0 } else { 1 }
@@ -124,17 +122,21 @@ fn serve(options: Options, tokens: config.Tokens, counters: Counters) {
 fn run(checkpoint_size: Size) {
   options = cli.read<Options>("counters")
   tokens = config.tokens_from_env("OPERATORS")
-  counters = Counters.new(options.max_shards, options.id_window, options.max_counters)
   is_saving = options.data is not none
+  reserved_pages = if is_saving { data_folder.reserved_pages } else { 0 }
+  counters =
+    Counters.new(options.max_shards, options.id_window, options.max_counters, reserved_pages)
+  core_count = config.core_count(options.listen.port, at_most: stripes.stripe_count)
   with Stripes = stripes.new(is_saving), Journal = journal.new(), Saves = saves.new(is_saving) {
     match options.data {
       some(folder) => data_folder.with_data(
         folder.path(),
         counters,
         checkpoint_size,
-        () => serve(options, tokens, counters),
+        core_count,
+        usable_cores => serve(options, tokens, counters, usable_cores),
       )
-      none => serve(options, tokens, counters)
+      none => serve(options, tokens, counters, core_count)
     }
   }
 }

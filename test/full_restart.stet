@@ -148,11 +148,32 @@ fn check_shrinking(port: net.Port) {
   stop(second)
 }
 
+// The counters and pins take all that they may, and the ids almost nothing. The largest increments
+// then set off one checkpoint after another, on few cores and on many.
+fn check_room_while_saving(port: net.Port) {
+  options: List<Text> = ["--data", "tight", "--id-window", "1ms"]
+  var running = start(port, options, Machine { memory: "20MB" })
+  names = fill(port, 1024)
+  _ = server.pin_until_full(port, names, 8)
+  for round in 0..2 {
+    counted = send_many(port, 20_000, (socket, turn) => {
+      add(socket, (2 * turn + round).zero_pad(128), names[turn % names.size]) == "counted"
+    })
+
+    if counted.size < 20_000 { panic("an increment was refused in round {round}") }
+    kill(running)
+    running = start(port, options, Machine { memory: "20MB", cores: "64" })
+  }
+
+  stop(running)
+}
+
 fn main() {
   port = settings.port("PORT") else panic("PORT isn't set")
   _ = tasks.all(
     () => check_restart_when_full(port, name_size: 20, rate: 4000, seconds: 3),
     () => check_restart_when_full(port + 1, name_size: 1024, rate: 500, seconds: 3, has_pins: true),
     () => check_shrinking(port + 2),
+    () => check_room_while_saving(port + 3),
   )
 }
