@@ -22,9 +22,11 @@ None.
 - An id keeps the window that it was counted with, whatever `--id-window` a restart has. Only the time that the server runs counts toward it, and each stop can add about a second.
 - After a restart, a pinned counter has the same number of shards, any other is whole, and the report starts afresh.
 - A restart keeps every counter, even above `--max-counters` or with a total of 0. A pin above `--max-shards` makes it exit with 2.
-- Data fits a lower memory limit if the counters and pins take at most 60% of it, and at most 75% with the ids.
-- It exits with 1 at the first write that fails, or once a save has taken 30 seconds.
-- Damage to the very last write before a crash can't be told from the crash, so that write is dropped.
+- With `--data`, 4 MB for saving counts as in use when a name, a split or a pin asks for room.
+- Data fits a lower memory limit if the counters, the pins and those 4 MB take at most 60% of it, and the counters, pins and ids at most 75%.
+- A start with `--data` uses fewer cores, and logs that, if all of them would take the room for increments.
+- With `--data`, the server exits with 1 at the first write that fails, or once a save has taken 30 seconds.
+- Damage to the last write before a crash, or a log that has lost its end since one, can't be told from the crash, so the restart goes on without it.
 - The limit on a total is unsigned, 18,446,744,073,709,551,615, and no amount is negative.
 - All clients and counters share one space of request ids. A `get`'s id is only echoed.
 - An id that comes back within its window with another name or amount is refused, and isn't counted.

@@ -1,4 +1,4 @@
-// Checks saving at full size, and measures it. The gate doesn't run this. It takes about ten
+// Checks saving at full size, and measures it. The gate doesn't run this. It takes about five
 // minutes, and leaves its folders behind, so after `stet build`, run it in an empty folder:
 //
 //     PROGRAM=PROJECT/tmp/main PORT=7400 stet run PROJECT/slow/saving.stet

@@ -58,6 +58,7 @@ pub fn handle_connection(
   claim before run_command(_, operator, _) { sign_in(_, tokens) returned some(operator) }
   claim never uses Stripes except [run_command]
   claim never uses Journal except [run_command]
+  claim never uses run_command except [run_and_save]
 
   operator = sign_in(edit connection, tokens) else return
   loop {

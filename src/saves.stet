@@ -39,7 +39,11 @@ fn Rounds.finish(edit self) {
   round_finished.wake_all()
 }
 
-fn Rounds.is_saved(self, ticket: Ticket) -> Bool { ticket.round <= @finished }
+fn Rounds.is_saved(self, ticket: Ticket) -> Bool {
+  claim if result { @finished >= ticket.round }
+
+  ticket.round <= @finished
+}
 
 // Returns true once the ticket's changes are on the disk, or false if this task is canceled.
 pub fn wait(ticket: Ticket) -> Bool {
