@@ -140,7 +140,9 @@ fn check_shrinking(port: net.Port) {
     60_000,
     (socket, number) => add(socket, number.zero_pad(128), "views") == "counted",
   )
-  server.wait_until("a small folder", () => folder_size("flood") < 1_500_000)
+
+  // The last checkpoint may have up to 10,000 ids, of about 145 bytes each. The flood took 9 MB.
+  server.wait_until("a small folder", () => folder_size("flood") < 2_000_000)
   kill(first)
 
   second = start(port, options, Machine { memory: "16MB" })
