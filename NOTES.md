@@ -1,20 +1,22 @@
 # Notes
 
 ## Open questions about the spec
-None.
+- Should a removal forget the counter's request ids too? Nothing of a removed name is meant to be left, but a late resend would then bring the counter back, and be billed twice, against rules 2 and 10. So its ids stay until their windows end. Until then a resend is a `duplicate`, and makes no counter.
 
 ## Rules that must always hold
-1. A total is the sum of every increment acknowledged before it was read, even in the middle of a split or a merge. It may also hold increments whose acknowledgments are still on their way, or were lost.
-2. An increment that's sent again within its window is acknowledged, and is counted only once, whichever core it reaches.
+1. A total is the sum of every increment acknowledged before it was read, even in the middle of a split or a merge. It may also hold increments whose acknowledgments are still on their way, or were lost. A removal ends the sum: each increment is in the total that the removal gives, or in the name's next counter, and never in both.
+2. An increment that's sent again within its window is acknowledged, and is counted only once, whichever core it reaches, and even if its counter has been removed.
 3. A counter never has fewer than one shard, or more than the ceiling.
 4. A split or a merge never changes a total.
 5. A total never wraps. An increment is refused for overflow only if the whole total would pass the limit, and a refused increment changes no total.
 6. A pinned counter keeps its number of shards until an operator says otherwise, and only an operator can pin one.
 7. Counters, splits, pins and saving always leave memory for increments and for operators' commands, however many counters there are, and however many are in use. An increment to an accepted counter is `full` only when the ids within their window fill the room.
 8. The report never overstates a name's traffic, and never passes off an estimate as exact.
-9. With `--data`, a crash at any moment never takes back an increment, a pin or an unpin that was acknowledged, and no total that was read goes down.
+9. With `--data`, a crash at any moment never takes back an increment, a pin or an unpin that was acknowledged, and no total that was read goes down, unless an operator removed its counter.
 10. With `--data`, an increment that's sent again within its window is counted once, however many crashes come between.
 11. A start that's refused answers no request, and loses nothing from the folder. The same settings always restart.
+12. Only an operator who has signed in can remove a counter, and a removal changes no other counter.
+13. With `--data`, no crash brings back a counter whose removal was acknowledged.
 
 ## Other rules that a user would notice
 - Without `--data`, a restart forgets totals, request ids and pins, so the rules above hold within one run. With it, they hold across restarts.
@@ -32,12 +34,14 @@ None.
 - An id that comes back within its window with another name or amount is refused, and isn't counted.
 - An id's window starts when it's counted, and a resend doesn't extend it. After the window, the same datagram counts again.
 - A refused id isn't remembered. So after `full`, another copy of that datagram may be counted, and is then acknowledged.
-- A name that has never been used reads as 0. An `add` or a `pin` makes its counter, and counters are never removed.
+- A name that has never been used reads as 0. An `add` or a `pin` makes its counter, which stays until an operator removes it.
+- A removal takes the counter's pin, traffic and cool-down with it, and frees its place under `--max-counters` at once. Its splits and merges stay in the report, and a removal counts as neither.
+- A removal is logged when it's made, before it's saved. So after a crash, the log may have a removal that was never acknowledged, and whose counter is still there.
 - A datagram gets no reply if it's over 2,048 bytes, or doesn't start with `add` or `get` and a valid id.
 - Rates are measured each second, in increments that were counted, whatever their amounts.
 - The report's busiest names are exact, as of the last time that rates were measured, so no line says `approximate`. They go by their figures, and then by name.
 - A split goes straight to the fewest shards that keep each within the split rate, up to the ceiling. A merge needs fewer shards to have been enough, at half of that rate, for the whole cool-down.
-- New names are refused once half of the memory limit is in use, and new increments at 70%. Resends, reads, merges and unpins still work.
+- New names are refused once half of the memory limit is in use, and new increments at 70%. Resends, reads, merges, unpins and removals still work.
 - A split is refused if it might take memory past 60%, allowing for tables that double. So is a pin that adds shards, or that pins a whole counter which wasn't pinned.
 - The room that a flood of ids, splits or pins took is given back once three quarters of them are gone.
 - Each core logs up to 100 overflows at once, and then 10 a second. Its next such line says how many it left out.
