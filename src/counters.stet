@@ -14,8 +14,8 @@ import ./shards { Counter, Shard, ShardCount }
 import ./stripes { Route, Stripe, Stripes, stripe_count }
 import ./traffic { Busy, Traffic }
 
-// Counters are never freed, so they stop well short of the memory limit. If they could fill it,
-// there would be no room for request ids, and every increment would be refused from then on.
+// Counters stay until they're removed, so they stop well short of the memory limit. If they could
+// fill it, there would be no room for request ids, and every increment would be refused.
 const max_memory_percent_for_new_names = 50
 
 // A pin may last for good too, and a split is no use if it leaves no room for increments, which are
@@ -105,6 +105,13 @@ fn Counters.scatter(self, row: [StripeIndex], name: Str, counter: Counter, more:
     added = if index == 0 { more } else { Traffic {} }
     Stripes.set_shard(stripe, name, counter.shards.get(index), added)
   }
+}
+
+// Takes away every shard of the name, and their traffic. The caller has to hold the row.
+fn Counters.erase(self, row: [StripeIndex], name: Str) {
+  proved require @is_row(row, name)
+
+  for stripe in row { Stripes.set_shard(stripe, name, none, Traffic {}) }
 }
 
 // Adds up the traffic of the name's shards in those stripes.
@@ -203,7 +210,7 @@ pub fn Counters.add(self, increment: Increment, core: Size) -> Outcome {
 }
 
 // The usual way, which locks only this core's shard and the id. Returns none, having counted
-// nothing, if the name is new, the shard lacks room, or a merge has just removed it.
+// nothing, if the name is new, the shard lacks room, or a merge or a removal has just taken it.
 fn Counters.add_to_shard(self, increment: Increment, core: Size) -> Outcome? {
   id_stripe = @stripe_of(increment.id)
   route = Stripes.route(id_stripe, increment.name)
@@ -346,6 +353,20 @@ pub fn Counters.unpin(self, name: Str) {
 
   atomic Stripes {
     reroute(name, Route { ..Stripes.route(0, name), is_pinned: false })
+  }
+}
+
+// Returns the counter's last total, or none if the name has no counter. Its ids stay for their
+// windows, or a resend of an increment that's in that total would be counted again.
+pub fn Counters.remove(self, name: Str) -> u64? {
+  row = @row(name)
+  atomic Stripes {
+    if Stripes.shard(row[0], name) is none { return none }
+    total = @gather(row, name).total()
+    @erase(row, name)
+    reroute(name, Route {})
+    Stripes.release(0)
+    total
   }
 }
 

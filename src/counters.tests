@@ -186,6 +186,35 @@ test "traffic is neither lost nor doubled while increments race with intervals a
   expect counters.busiest() == [Busy { name: "views", increments: 6 }]
 }
 
+test "a removal leaves nothing of a whole, split or pinned counter, and frees just its place" {
+  counters = new_counters()
+  for name in ["views", "likes"] { _ = counters.resize(name, 1, :rate) }
+  _ = counters.resize("views", each(1, 4), each(Cause.all))
+  for core in 0..4 { expect counters.add(views("r{core}", 3), core) == :counted }
+  expect counters.add(Increment { id: "like", name: "likes", amount: 1 }, core: 0) == :counted
+  counters.end_interval(ends_stretch: false)
+
+  runtime.simulate_memory_shortage(true)
+  expect counters.remove("views") == 12
+  expect counters.remove("views") is none and counters.remove("unused") is none
+  runtime.simulate_memory_shortage(false)
+
+  expect counters.shard_values().is_empty() and counters.routes().is_empty()
+  expect counters.busiest() == [Busy { name: "likes", increments: 1 }]
+  expect counters.read("likes") == Reading { total: 1, shard_count: 1 }
+  _ = counters.resize("third", 1, :pin)
+  expect counters.add(views("late", 1), core: 0) == :refused(:full)
+}
+
+test "a resend after a removal is a duplicate, and makes no counter" {
+  counters = new_counters()
+  expect counters.add(views("r1", 5), core: 0) == :counted
+  expect counters.remove("views") == 5
+  expect counters.add(views("r1", 5), core: 1) == :duplicate
+  expect counters.add(views("r1", 6), core: 1) == :refused(:id_reused)
+  expect counters.remove("views") is none
+}
+
 // There are few ids and names, so that cores often race with the same one. Two halves overflow.
 type Id = a | b | c | d
 type Name = views | likes
@@ -198,6 +227,7 @@ type Step =
   | read(Name)
   | resize(Name, Count, Cause)
   | unpin(Name)
+  | remove(Name)
   | tick
   | sweep
 
@@ -206,6 +236,7 @@ type Answer =
   | reading(Reading)
   | resized(from: Int, to: Int)
   | kept(ResizeError)
+  | removed(total: u64?)
   | done
 
 table Amount | value: u64 {
@@ -241,6 +272,7 @@ fn Counters.run(self, step: Step, core: Size) -> Answer {
       return :resized(change.from, change.to)
     }
     :unpin(name) => @unpin(name.name)
+    :remove(name) => return :removed(@remove(name.name))
     :tick => Ticks.tick()
     :sweep => @sweep(Clock.monotonic())
   }
@@ -248,13 +280,18 @@ fn Counters.run(self, step: Step, core: Size) -> Answer {
   :done
 }
 
-// The service as SPEC.md describes it, with no shards to keep, and nothing ever forgotten.
+// The service as SPEC.md describes it, with no shards to keep, and nothing ever forgotten. A name
+// has a counter just when it has settings.
 data Model { counted: List<Counted> = [], settings: Map<Name, Settings> = Map(), ticks: Int = 0 }
-data Counted { id: Id, name: Name, amount: Amount, tick: Int }
+data Counted { id: Id, name: Name, amount: Amount, tick: Int, is_removed: Bool = false }
 data Settings { shard_count: Int = 1, is_pinned: Bool = false }
 
 fn Model.total(self, name: Name) -> i128 {
-  @counted.sum(each => if each.name == name { i128(each.amount.value) } else { 0 })
+  @counted.sum(each => if each.name == name and not each.is_removed {
+    i128(each.amount.value)
+  } else {
+    0
+  })
 }
 
 fn Model.add(edit self, id: Id, name: Name, amount: Amount) -> Outcome {
@@ -268,7 +305,18 @@ fn Model.add(edit self, id: Id, name: Name, amount: Amount) -> Outcome {
 
   if @total(name) + i128(amount.value) > 18_446_744_073_709_551_615 { return :refused(:overflow) }
   @counted.push(Counted { id, name, amount, tick: @ticks })
+  _ = @settings.get_or_insert(name, Settings {})
   :counted
+}
+
+fn Model.remove(edit self, name: Name) -> u64? {
+  _ = try @settings.swap_remove(name)
+  total = u64(@total(name))
+  for edit each in @counted {
+    if each.name == name { each.is_removed = true }
+  }
+
+  total
 }
 
 fn Model.run(edit self, step: Step) -> Answer {
@@ -279,13 +327,14 @@ fn Model.run(edit self, step: Step) -> Answer {
       return :reading(Reading { total: u64(@total(name)), shard_count })
     }
     :resize(name, count, cause) => {
-      edit settings = @settings.get_or_insert(name, Settings {})
-      if settings.is_pinned and cause is :rate { return :kept(:pinned) }
+      if @settings.get(name)?.is_pinned == true and cause is :rate { return :kept(:pinned) }
       if count < 1 or count > 4 { return :kept(:bad_count) }
+      edit settings = @settings.get_or_insert(name, Settings {})
       if cause is :pin { settings.is_pinned = true }
       return :resized(replace(edit settings.shard_count, count), count)
     }
-    :unpin(name) => @settings.get_or_insert(name, Settings {}).is_pinned = false
+    :unpin(name) => if edit @settings.get(name) is some(settings) { settings.is_pinned = false }
+    :remove(name) => return :removed(@remove(name))
     :tick => @ticks += 1
     :sweep => {}
   }
@@ -376,6 +425,17 @@ test "an unpin that races with a pin doesn't bring back the old route" {
   expect_some_order([[:unpin(:views), :unpin(:views)], [:resize(:views, 4, :pin)]], setup: [
     :resize(:views, 2, :pin),
   ])
+}
+
+test "an increment that races with a removal is in its total or the next counter's, just once" {
+  expect_some_order(
+    [
+      [:remove(:views), :read(:views), :remove(:views)],
+      [:add(:a, :views, :one), :add(:b, :views, :under_half), :add(:c, :views, :one)],
+      [:add(:b, :views, :under_half), :add(:d, :likes, :one), :remove(:views)],
+    ],
+    setup: [:resize(:views, each(1, 4), :pin), :add(:a, :views, :one)],
+  )
 }
 
 // With no names, both copies go to the whole counter. With both, each goes to one shard.

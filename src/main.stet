@@ -18,7 +18,7 @@ import ./shards { ShardCount }
 import ./stripes { Stripes }
 
 // Shards are only changed by the steps that storage_proofs.stet covers.
-claim never uses Stripes.set_shard except [Counters.scatter]
+claim never uses Stripes.set_shard except [Counters.scatter, Counters.erase]
 claim never uses Stripes.try_add except [Counters.add]
 claim never uses Counters.scatter except [Counters.add, Counters.resize, Counters.restore]
 

@@ -21,6 +21,7 @@ Unlocked is Stripes {
     free_spare_room,
     pages_to_grow,
     try_admit,
+    release,
     take_unsaved,
     restore_id,
     sort_restored,

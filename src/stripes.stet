@@ -29,6 +29,7 @@ pub locked port Stripes = Stripe {
   free_spare_room,
   pages_to_grow,
   try_admit,
+  release,
   take_unsaved,
   restore_id,
   sort_restored,
@@ -284,4 +285,12 @@ fn Stripe.try_admit(edit self, _stripe: Int, max_counters: Size) -> Bool {
   if @counter_count >= max_counters { return false }
   @counter_count += 1
   true
+}
+
+// Frees the place of a counter that's removed.
+fn Stripe.release(edit self, _stripe: Int) {
+  require @counter_count > 0
+  claim @counter_count == old @counter_count - 1
+
+  @counter_count -= 1
 }
