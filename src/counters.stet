@@ -73,6 +73,13 @@ fn Counters.row(self, name: Str) -> List<StripeIndex> {
   List.filled_by(@ceiling, index => (home + index) % stripe_count)
 }
 
+// Every counter has a shard in its home stripe. The caller has to hold that.
+fn Counters.has(self, row: [StripeIndex], name: Str) -> Bool {
+  proved require @is_row(row, name)
+
+  Stripes.shard(row[0], name) is not none
+}
+
 // The caller has to hold the row, here and in `scatter`.
 fn Counters.gather(self, row: [StripeIndex], name: Str) -> Counter {
   proved require @is_row(row, name)
@@ -361,11 +368,12 @@ pub fn Counters.unpin(self, name: Str) {
 pub fn Counters.remove(self, name: Str) -> u64? {
   row = @row(name)
   atomic Stripes {
-    if Stripes.shard(row[0], name) is none { return none }
+    if not @has(row, name) { return none }
     total = @gather(row, name).total()
     @erase(row, name)
     reroute(name, Route {})
     Stripes.release(0)
+    Stripes.mark_unsaved(0, name)
     total
   }
 }

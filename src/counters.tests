@@ -536,6 +536,21 @@ test "the changes are the new ids, and the counters that were added to, pinned o
     == Snapshot { counters: [CounterState { name: "likes", total: 0 }] }
 }
 
+test "a removed counter is among the changes as that, unless its name has been used again"
+    with Stripes = stripes.new(is_saving: true) {
+  counters = new_counters()
+  expect counters.add(views("r1", 5), core: 0) == :counted
+  _ = counters.resize("likes", 3, :pin)
+  if each(false, true) { _ = counters.take_changes() }
+  expect counters.remove("views") == 5 and counters.remove("likes") == 0
+  expect counters.add(views("r2", 2), core: 0) == :counted
+  changes = counters.take_changes()
+  expect changes.counters == [CounterState { name: "views", total: 2 }]
+  expect changes.removed == ["likes"]
+
+  expect counters.remove("likes") is none and counters.take_changes() == Snapshot {}
+}
+
 test "changes that are taken while cores race have totals of just the ids so far"
     with Stripes = stripes.new(is_saving: true) {
   counters = new_counters()
@@ -573,6 +588,29 @@ test "a restored counter has its total and its pin, and counts once toward the q
   expect counters.resize("third", 1, :pin) fails :full
   counters.restore(CounterState { name: "third", total: 9 })
   expect counters.read("third") == Reading { total: 9, shard_count: 1 }
+}
+
+test "a restored removal frees its place once, and isn't saved again"
+    with Stripes = stripes.new(is_saving: true) {
+  counters = new_counters()
+  for name in ["views", "likes"] { counters.restore(CounterState { name, total: 3 }) }
+  for name in ["views", "views", "unused"] { counters.restore_removal(name) }
+  expect counters.take_changes() == Snapshot {}
+  expect counters.read("views").total == 0 and counters.read("likes").total == 3
+  _ = counters.resize("third", 1, :pin)
+  expect counters.resize("views", 1, :pin) fails :full
+}
+
+test "a part never has a counter as its removal left it" {
+  counters = new_counters()
+  expect counters.add(views("r1", 5), core: 0) == :counted
+  _ = simulate(only: [], () => cores.map([true, false], is_operator => {
+    if is_operator {
+      expect counters.remove("views") == 5
+    } else {
+      expect counters.each_part(part => part.counters.all(state => state.total == 5))
+    }
+  }))
 }
 
 test "the parts have every counter and id that stays, while others come and go" {

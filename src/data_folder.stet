@@ -50,6 +50,7 @@ data Record is Bytes {
   run_time: Duration,
   memory_limit: Int? = none,
   counters: List<CounterState>,
+  removed: List<Text> = [],
   ids: List<SavedId>,
 }
 
@@ -96,6 +97,7 @@ fn Folder.encode(self, take snapshot: Snapshot) -> List<u8> {
     run_time: Clock.monotonic() - @origin,
     memory_limit: runtime.read(:memory_limit),
     counters: take snapshot.counters,
+    removed: take snapshot.removed,
     ids,
   })
 }
@@ -109,6 +111,11 @@ fn restore_counters(path: Path, counters: Counters) -> LastRun {
     last = LastRun {
       run_time: max(last.run_time, record.run_time),
       memory_limit: record.memory_limit,
+    }
+
+    for name in record.removed {
+      pinned.swap_remove(name)
+      counters.restore_removal(name)
     }
 
     for state in record.counters {
@@ -180,7 +187,7 @@ fn Folder.save_changes(self) {
   var saved_at = MonotonicTime.distant_past(), had_ids = true
   saves.run_rounds(clock_period, () => {
     changes = @counters.take_changes()
-    if not changes.counters.is_empty() {
+    if changes != Snapshot {} {
       had_ids = true
     } else if had_ids and Clock.monotonic() - saved_at >= clock_period {
       had_ids = @counters.id_count() > 0

@@ -4,23 +4,31 @@ part of counters
 // All that a restart keeps of a counter. `pin` is its number of shards, if it's pinned.
 pub data CounterState { name: Text, total: u64, pin: Int? = none }
 
-pub data Snapshot { counters: List<CounterState> = [], ids: List<(Text, Receipt)> = [] }
+// No name is both among the counters and removed.
+pub data Snapshot {
+  counters: List<CounterState> = [],
+  removed: List<Text> = [],
+  ids: List<(Text, Receipt)> = [],
+}
 
-// The caller has to hold the row.
-fn Counters.state_of(self, row: [StripeIndex], name: Str) -> CounterState {
+// Returns none if the name has no counter. The caller has to hold the row.
+fn Counters.state_of(self, row: [StripeIndex], name: Str) -> CounterState? {
   proved require @is_row(row, name)
-  claim last Counters.gather(self, _, name) returned found
-    and last Stripes.route(_, name) returned route
-    and result.name == name
-    and result.total == found.total()
-    and result.pin == if route.is_pinned { found.shards.size } else { none }
+  claim if result is some(state) {
+    last Counters.gather(self, _, name) returned found
+      and last Stripes.route(_, name) returned route
+      and state.name == name
+      and state.total == found.total()
+      and state.pin == if route.is_pinned { found.shards.size } else { none }
+  }
 
+  if not @has(row, name) { return none }
   counter = @gather(row, name)
   pin = if Stripes.route(row[0], name).is_pinned { counter.shards.size } else { none }
   CounterState { name, total: counter.total(), pin }
 }
 
-// Returns the ids that were counted since the last call, and each counter that has changed.
+// Returns the ids that were counted since the last call, and each counter that has changed or gone.
 //
 // It's one block, so that the totals hold just the increments whose ids have been taken. If a total
 // were saved without one of those ids, or an id without its total, a crash and a resend would count
@@ -35,7 +43,15 @@ pub fn Counters.take_changes(self) -> Snapshot {
       ids.append(take unsaved.ids)
     }
 
-    Snapshot { counters: names.map(name => @state_of(@row(name), name)), ids }
+    var changes = Snapshot { ids }
+    for name in names {
+      match @state_of(@row(name), name) {
+        some(state) => changes.counters.push(state)
+        none => changes.removed.push(name)
+      }
+    }
+
+    changes
   }
 }
 
@@ -48,7 +64,7 @@ pub fn Counters.each_part(self, visit: fn(take Snapshot) -> Bool) -> Bool {
     while position > 0 {
       (start, names) = Stripes.names_before(stripe, position)
       position = start
-      counters = names.filter(name => @stripe_of(name) == stripe).map(name => {
+      counters = names.filter(name => @stripe_of(name) == stripe).filter_map(name => {
         row = @row(name)
         atomic Stripes[row[0], ..row] { @state_of(row, name) }
       })
@@ -107,6 +123,17 @@ pub fn Counters.restore(self, state: CounterState) fails ResizeError {
     atomic Stripes {
       reroute(name, Route { shard_count: counter.shards.size, is_pinned: true })
     }
+  }
+}
+
+// Takes away a counter that an earlier call restored without a pin. The name needn't have one,
+// since a checkpoint may already lack it.
+pub fn Counters.restore_removal(self, name: Str) {
+  row = @row(name)
+  atomic Stripes[0, row[0], ..row] {
+    if not @has(row, name) { return }
+    @erase(row, name)
+    Stripes.release(0)
   }
 }
 

@@ -22,6 +22,7 @@ Unlocked is Stripes {
     pages_to_grow,
     try_admit,
     release,
+    mark_unsaved,
     take_unsaved,
     restore_id,
     sort_restored,

@@ -30,6 +30,7 @@ pub locked port Stripes = Stripe {
   pages_to_grow,
   try_admit,
   release,
+  mark_unsaved,
   take_unsaved,
   restore_id,
   sort_restored,
@@ -47,8 +48,8 @@ type ExtraShards = Int where 0 <= it < shards.max_shards
 // table of the names in use would grow into the room that's left for request ids.
 type Slot { shard: Shard, traffic: Traffic = Traffic {} }
 
-// What has changed since the last save: the ids that were counted, and the names that were pinned
-// or unpinned.
+// What has changed since the last save: the ids that were counted, and the names that were pinned,
+// unpinned or removed.
 pub data Unsaved { ids: List<(Text, Receipt)> = [], names: List<Text> = [] }
 
 pub type Stripe {
@@ -69,7 +70,9 @@ pub type Stripe {
   unsaved: Unsaved = Unsaved {},
 }
   claim every method except [set_shard, try_add, end_interval] { @shards == old @shards }
-  claim every method except [remember, set_route, take_unsaved] { @unsaved == old @unsaved }
+  claim every method except [remember, set_route, mark_unsaved, take_unsaved] {
+    @unsaved == old @unsaved
+  }
   claim every method except [set_route] { @routes == old @routes }
   claim every method except [
     recall,
@@ -202,6 +205,13 @@ fn Stripe.remember(edit self, _stripe: Int, increment: Increment, expires: Monot
     receipt = Receipt { name: increment.name, amount: increment.amount, expires }
     @unsaved.ids.push((increment.id, receipt))
   }
+}
+
+fn Stripe.mark_unsaved(edit self, _stripe: Int, name: Str) {
+  claim @unsaved.ids == old @unsaved.ids
+  claim @unsaved.names == if @is_saving { old @unsaved.names + [name] } else { old @unsaved.names }
+
+  if @is_saving { @unsaved.names.push(name) }
 }
 
 fn Stripe.take_unsaved(edit self, _stripe: Int) -> Unsaved {
