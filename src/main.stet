@@ -27,13 +27,23 @@ claim never uses Stripes.remember except [Counters.add]
 claim never uses Stripes.recall except [Counters.add]
 claim never uses Stripes.forget_expired except [rebalancer.run]
 
-// Only an operator who has signed in can pin or unpin a counter.
-claim never uses Stripes.set_route except [Counters.resize, Counters.unpin, Counters.restore]
+// Only an operator who has signed in can pin, unpin or remove a counter.
+claim never uses Stripes.set_route except [
+  Counters.resize,
+  Counters.unpin,
+  Counters.remove,
+  Counters.restore,
+]
+
 claim never uses Counters.resize except [operators.handle_connection, rebalancer.run]
 claim never uses Counters.unpin except [operators.handle_connection]
+claim never uses Counters.remove except [operators.handle_connection]
+claim never uses Counters.erase except [Counters.remove, Counters.restore_removal]
+claim never uses Stripes.release except [Counters.remove, Counters.restore_removal]
 
 // What was saved is only put back from the folder.
 claim never uses Counters.restore except [data_folder.restore_counters]
+claim never uses Counters.restore_removal except [data_folder.restore_counters]
 claim never uses Stripes.restore_id except [data_folder.Folder.restore_ids]
 
 // Only the rounds of saving take the changes, or say that they're saved.

@@ -13,7 +13,7 @@ const limit = "18446744073709551615"
 
 fn with_server(scenario: fn()) { with_settings(["OPERATORS=ann:{token}"], scenario) }
 
-fn with_settings(extra: [Text], scenario: fn()) {
+fn with_settings(extra: [Text], max_counters: Int = 3, scenario: fn()) {
   var settings: List<Text> = [
     "--listen",
     "127.0.0.1:8090",
@@ -22,7 +22,7 @@ fn with_settings(extra: [Text], scenario: fn()) {
     "--split-rate",
     "20",
     "--max-counters",
-    "3",
+    "{max_counters}",
   ]
   settings.extend(extra)
   scenarios.run(main, settings: settings, scenario)
@@ -288,6 +288,85 @@ test "only an operator can pin or get a report" {
     expect control("report\n") == "refused unauthorized\n"
     expect send("pin views 2") == "" and send("report") == ""
     expect send("get r1 views") == "total r1 0 whole 1\n"
+  })
+}
+
+test "a removal gives the total and is logged, and the name then starts from 0" {
+  with_server(() => {
+    since = checkpoint()
+    expect send("add r1 views:0107 5") == "ok r1 counted\n"
+    expect send("add r2 views:0107 7") == "ok r2 counted\n"
+    expect send("add r3 other 1") == "ok r3 counted\n"
+    expect operate("remove views:0107") == "removed views:0107 12\nok\n"
+    expect send("get g views:0107") == "total g 0 whole 1\n"
+    expect operate("remove views:0107") == "refused unknown\n"
+    expect since.log_lines().filter(line => line.contains("remove"))
+      == [`info: remove name="views:0107" total=12 operator="ann"`]
+
+    expect send("add r4 views:0107 2") == "ok r4 counted\n"
+    expect send("get g views:0107") == "total g 2 whole 1\n"
+    expect send("get g other") == "total g 1 whole 1\n"
+  })
+}
+
+test "the longest name is logged whole when it's removed" {
+  name = "n".repeat(1023) + "z"
+  with_server(() => {
+    since = checkpoint()
+    expect send("add r1 {name} {limit}") == "ok r1 counted\n"
+    expect operate("remove {name}") == "removed {name} {limit}\nok\n"
+    expect since.was_logged("remove name=\"{name}\" total={limit} operator=\"ann\"")
+  })
+}
+
+test "a removal frees a place in a full server at once" {
+  with_settings(["OPERATORS=ann:{token}"], max_counters: 2, () => {
+    expect send("add r1 a 0") == "ok r1 counted\n" and send("add r2 b 1") == "ok r2 counted\n"
+    expect send("add r3 c 1") == "refused r3 full\n"
+    expect operate("remove c\nremove a") == "refused unknown\nremoved a 0\nok\n"
+    expect send("add r4 c 1") == "ok r4 counted\n"
+    expect send("add r5 a 1") == "refused r5 full\n"
+  })
+}
+
+test "a removal takes a counter's pin and traffic out of the report, and leaves its splits" {
+  with_server(() => {
+    expect operate("pin a 4") == "ok\n" and send("add r1 a {limit}") == "ok r1 counted\n"
+    wait(1s)
+    expect operate("report").contains("busy a 1")
+    expect operate("remove a") == "removed a {limit}\nok\n"
+    for _ in 0..2 {
+      expect operate("report").lines().map(line => line.cut_text(" at ").0)
+        == ["splits 1", "merges 0", "split a from 1 to 4 by pin", "ok"]
+      wait(15s)
+    }
+
+    expect send("add r2 a 1") == "ok r2 counted\n"
+    expect send("get g a") == "total g 1 whole 1\n"
+  })
+}
+
+test "the rebalancer doesn't bring back a hot counter that was removed" {
+  with_server(() => {
+    heat("views", client_count: 5)
+    expect operate("remove views") == "removed views 150\nok\n"
+    wait(15s)
+    expect operate("remove views") == "refused unknown\n"
+    expect operate("report").contains("merges 0")
+  })
+}
+
+test "only an operator can remove a counter, and only by one good name" {
+  with_server(() => {
+    expect send("add r1 a 5") == "ok r1 counted\n"
+    expect control("remove a\n") == "refused unauthorized\n"
+    expect control("auth {token}0\nremove a\n") == "refused unauthorized\n"
+    for command in ["remove", "remove a b", "remove a\u{7}", "remove {"a".repeat(1025)}"] {
+      expect operate("{command}\nremove a") == "refused malformed\n"
+    }
+
+    expect send("remove r2 a") == ""
+    expect send("get g a") == "total g 5 whole 1\n"
   })
 }
 

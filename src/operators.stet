@@ -2,6 +2,7 @@
 // commands keep their order and nobody can aim a long reply at a forged address.
 import logging
 import net
+import system { LogField, LogRecord }
 import server/auth_throttle
 import server/config
 import server/listener
@@ -15,12 +16,13 @@ const max_line_size = protocol.max_datagram_size
 
 pub const options: listener.Options = listener.Options { files_per_connection: 0 }
 
-type Command = pin(name: Text, count: Int) | unpin(name: Text) | report
+type Command = pin(name: Text, count: Int) | unpin(name: Text) | remove(name: Text) | report
 
 fn parse_command(line: [u8]) -> Command? {
   match line.words().list() {
     ["pin", name, count] => :pin(try protocol.parse_name(name), try count.to_int())
     ["unpin", name] => :unpin(try protocol.parse_name(name))
+    ["remove", name] => :remove(try protocol.parse_name(name))
     ["report"] => :report
     else => none
   }
@@ -68,6 +70,9 @@ pub fn handle_connection(
     // A bad line closes the connection, since the peer may be speaking some other protocol.
     command = parse_command(line) else return connection.send("refused malformed\n")
     connection.send(run_and_save(command, operator, counters))
+
+    // A removal's total can't be asked for again, so it isn't held back for later commands.
+    if command is :remove(_) { connection.flush() }
   }
 }
 
@@ -94,10 +99,27 @@ fn run_command(command: Command, operator: Str, counters: Counters) -> Text {
       counters.unpin(name)
       logging.info("unpin", [("name", "{name}"), ("operator", "{operator}")])
     }
+    :remove(name) => {
+      total = counters.remove(name) else return "refused unknown\n"
+      log_removal(name, total, operator)
+      return "removed {name} {total}\nok\n"
+    }
     :report => return report(counters)
   }
 
   "ok\n"
+}
+
+// This may be the only record of a total that's to be billed, and `logging.info` would cut a long
+// name short.
+fn log_removal(name: Str, total: u64, operator: Str) {
+  digits: LogLine = "{total}"
+  fields = [
+    LogField.text("name", name),
+    LogField.line("total", digits),
+    LogField.text("operator", operator),
+  ]
+  Log.record(LogRecord.new("remove", :info, fields, max_text_bytes: max_line_size))
 }
 
 // The history, and then each counter that's split or pinned now.
