@@ -1,4 +1,5 @@
 // These tests run the real main on a simulated network and clock.
+import codec
 import tasks
 import server/scenarios {
   checkpoint, close, connect_to, count_files_containing, kill, move_clock, power_loss,
@@ -626,6 +627,101 @@ test "whatever fails during a restart, the next one has everything" {
     expect send("get g n") == "total g 21 split 2\n"
     expect send("add r0 n 1") == "ok r0 duplicate\n"
   })
+}
+
+test "a removal outlasts a restart, with the pin and the place that it freed" {
+  stop = each(Stop.all)
+  with_data(["--max-counters", "2"], () => {
+    expect send("add r1 a 5") == "ok r1 counted\n" and operate("pin a 4") == "ok\n"
+    expect send("add r2 b 3") == "ok r2 counted\n"
+    expect operate("remove a\nremove b") == "removed a 5\nok\nremoved b 3\nok\n"
+    expect send("add r3 b 2") == "ok r3 counted\n"
+    restart(stop, ["--max-counters", "2", "--max-shards", "2"])
+    expect operate("report") == "splits 0\nmerges 0\nok\n"
+    expect send("add r1 a 5") == "ok r1 duplicate\n"
+    expect send("get g a") == "total g 0 whole 1\n" and operate("remove a") == "refused unknown\n"
+    expect send("get g b") == "total g 2 whole 1\n"
+    expect send("add r4 c 1") == "ok r4 counted\n"
+    expect send("add r5 d 1") == "refused r5 full\n"
+  })
+}
+
+test "a removal's reply waits for the disk, and not for the commands behind it" {
+  with_data(() => {
+    for name in ["a", "b"] { expect send("add {name} {name} 5") == "ok {name} counted\n" }
+    connect_to("operator", 9000)
+    expect write_bytes("operator", "auth {token}\n", 100ms).bytes().utf8_lossy() == "ok\n"
+    set_disk_fault(:slow(2s))
+    expect write_bytes("operator", "remove a\nremove b\n", 1s).bytes().is_empty()
+    expect write_bytes("operator", "", 20s).bytes().utf8_lossy() == "removed a 5\nok\n"
+  })
+}
+
+test "a checkpoint has nothing of a removed counter, once its ids have expired" {
+  stop = each(Stop.all)
+  with_checkpoints(["--id-window", "1s"], () => {
+    expect send("add r1 finished 5") == "ok r1 counted\n" and operate("pin finished 4") == "ok\n"
+    expect operate("remove finished") == "removed finished 5\nok\n"
+    wait(2s)
+    for turn in 0..20 { expect send("add v{turn} views 1") == "ok v{turn} counted\n" }
+    expect count_files_containing("finished") == 0
+    restart(stop)
+    expect operate("remove finished\nremove views") == "refused unknown\nremoved views 20\nok\n"
+  })
+}
+
+test "whatever fails, an acknowledged removal stays done, and no increment is billed twice" {
+  set_time_limit(120s)
+  with_checkpoints(["--id-window", "24h"], () => {
+    expect operate("pin n 2") == "ok\n" and add_bit(0, "first")
+    expect send("add other other 7") == "ok other counted\n"
+    (_, replies) = simulate(
+      () => tasks.all(
+        () => tasks.each_index(2, client => { _ = add_bit(client + 1, "first") }),
+        () => control("auth {token}\nremove n\n"),
+      )
+    )
+
+    restart(:power_loss, ["--id-window", "24h"])
+    for bit in 0..3 { expect add_bit(bit, "again") }
+    kept = read_total("kept") else panic("no total")
+    is_pinned = operate("report").contains("shards n 2 pinned")
+    if replies.words().list()[..] is ["ok", "removed", "n", total, "ok"] {
+      expect not is_pinned and total.to_u64() == 0b01_0101 - kept
+    }
+
+    // Whether or not it was acknowledged, the pin and the first increment go together.
+    expect if is_pinned { kept == 0b01_0101 } else { (kept & ~0b01_0100) == 0 }
+    expect send("get g other") == "total g 7 whole 1\n"
+  })
+}
+
+// What the last build without removals saved for `add r1 a 5`, `pin a 4` and `add r2 b 3`.
+const earlier_log: List<Text> = [
+  "0a323138343231333439362031200a0a313039313834323230392031352084d103a6459d9167e260601b0000",
+  "004019071b0a0a323232333233363435382035302084d103a6459d9167e2a103df30d5692d964161e005a104",
+  "df30cc39d85d0df94161054272311b245e95d61b000000401aa0bb010a0a3133353535363230353720313137",
+  "2084d103a6459d9167e2a103df30d5692d9641610405601b000000401a429d020a0a31343537353036393330",
+  "203136352084d103a6459d9167e2a103df30d5692d964162e003a104df30cc39d85d0df94162034272321bfb",
+  "4a4b96d61b000000401a78a7020a0a32303639363639363237203d3233340a",
+]
+
+test "a folder from before there were removals opens, and its counters can be removed" {
+  scenarios.run(
+    main,
+    autostart: false,
+    settings: saving(),
+    files: [("kept/votes/started", "")],
+    () => {
+      write_file(log_files[0], codec.from_hex(earlier_log.join("")) else panic("it's hex"))
+      write_file(log_files[1], "\n{"-".repeat(62)}\n")
+      start(saving())
+      expect send("get g a") == "total g 5 split 4\n" and send("add r2 b 3") == "ok r2 duplicate\n"
+      expect operate("remove a") == "removed a 5\nok\n"
+      restart(:kill)
+      expect operate("remove a\nremove b") == "refused unknown\nremoved b 3\nok\n"
+    },
+  )
 }
 
 // Runs a server that's expected not to start, and returns its exit code and its log.
