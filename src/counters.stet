@@ -382,14 +382,16 @@ pub fn Counters.remove(self, name: Str) -> u64? {
 pub fn Counters.routes(self) -> Map<Text, Route> { Stripes.routes(0) }
 
 // This and the next two functions go a stripe at a time, so that clients hardly wait. A merge moves
-// traffic between stripes, so they have to run on the same thread as the resizes.
+// traffic between stripes, so they have to run on the same thread as the resizes and removals.
 pub fn Counters.end_interval(self, ends_stretch: Bool) {
   for stripe in 0..stripe_count { Stripes.end_interval(stripe, ends_stretch) }
 }
 
 // Visits each counter that's split or pinned, or that was used in the last whole interval, with
 // the number of its increments then. Only one stripe's names are copied at a time.
-pub fn Counters.each_active(self, visit: fn(Str, Route, Int)) {
+//
+// `visit` can't wait, or a name might be removed meanwhile, and a resize would bring it back.
+pub fn Counters.each_active(self, visit: nonblocking fn(Str, Route, Int)) {
   routes = @routes()
   for stripe in 0..stripe_count {
     for busy in Stripes.latest_traffic(stripe) {

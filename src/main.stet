@@ -12,7 +12,7 @@ import ./data_folder
 import ./journal { Journal }
 import ./operators
 import ./policy { Policy, SplitRate }
-import ./rebalancer
+import ./rebalancer { CoolDowns }
 import ./saves { Saves }
 import ./shards { ShardCount }
 import ./stripes { Stripes }
@@ -116,6 +116,7 @@ fn serve(options: Options, tokens: config.Tokens, counters: Counters, core_count
   first = if options.data is none { 0 } else { 1 }
 
   // Operators and the rebalancer share a thread of their own, so that clients don't wait for them.
+  // A removal and a rebalance rely on that to keep out of each other's way.
   cores.each(first + core_count + 1, thread => {
     // Each core adds as itself. Otherwise they would all contend for one shard of a split counter.
     claim before Counters.add(_, _, adding_core) { adding_core == thread - first }
@@ -137,7 +138,10 @@ fn run(checkpoint_size: Size) {
   counters =
     Counters.new(options.max_shards, options.id_window, options.max_counters, reserved_pages)
   core_count = config.core_count(options.listen.port, at_most: stripes.stripe_count)
-  with Stripes = stripes.new(is_saving), Journal = journal.new(), Saves = saves.new(is_saving) {
+  with Stripes = stripes.new(is_saving),
+      Journal = journal.new(),
+      CoolDowns = rebalancer.new(),
+      Saves = saves.new(is_saving) {
     match options.data {
       some(folder) => data_folder.with_data(
         folder.path(),

@@ -357,6 +357,18 @@ test "the rebalancer doesn't bring back a hot counter that was removed" {
   })
 }
 
+test "a new counter doesn't inherit the cool-down of one that was removed" {
+  with_server(() => {
+    expect operate("pin a 4\nunpin a") == "ok\nok\n"
+    wait(8s)
+    expect operate("remove a\npin a 4\nunpin a") == "removed a 0\nok\nok\nok\n"
+    wait(8s)
+    expect send("get g a") == "total g 0 split 4\n"
+    wait(3s)
+    expect send("get g a") == "total g 0 whole 1\n"
+  })
+}
+
 test "only an operator can remove a counter, and only by one good name" {
   with_server(() => {
     expect send("add r1 a 5") == "ok r1 counted\n"

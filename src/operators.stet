@@ -9,6 +9,7 @@ import server/listener
 import ./counters { Counters }
 import ./journal { Journal }
 import ./protocol
+import ./rebalancer { CoolDowns }
 import ./saves { Saves }
 import ./stripes { Stripes }
 
@@ -101,6 +102,7 @@ fn run_command(command: Command, operator: Str, counters: Counters) -> Text {
     }
     :remove(name) => {
       total = counters.remove(name) else return "refused unknown\n"
+      CoolDowns.forget(name)
       log_removal(name, total, operator)
       return "removed {name} {total}\nok\n"
     }

@@ -2,9 +2,8 @@ import sim
 import tasks
 import ./policy { Policy }
 import ./protocol { Increment }
-import ./rebalancer
 
-with Stripes = stripes.new(), Journal = journal.new()
+with Stripes = stripes.new(), Journal = journal.new(), CoolDowns = rebalancer.new()
 
 // The scenario starts half way between two of the rebalancer's looks. Three increments in a second
 // split a counter.
@@ -53,6 +52,7 @@ type Step =
   | add_on_every_core(HotName)
   | pin(HotName, Count)
   | unpin(HotName)
+  | remove(HotName)
   | wait(Pause)
 
 table Pause | seconds: Int {
@@ -74,7 +74,7 @@ fn expected_busy_lines(counted: [(Text, Int)], now: Int) -> List<Text> {
 
 fn expect_exact_reports(steps: [Step]) {
   with_rebalancer(counters => {
-    var counted = List<(Text, Int)>(), now = 0
+    var counted = List<(Text, Int)>(), now = 0, id_count = 0
     for step in steps + [:wait(:second)] {
       var sent = List<(Name, Size)>()
       match step {
@@ -82,6 +82,10 @@ fn expect_exact_reports(steps: [Step]) {
         :add_on_every_core(name) => for core in 0..4 { sent.push((name, core)) }
         :pin(name, count) => expect run_command(:pin("n{name}", count), "ann", counters) == "ok\n"
         :unpin(name) => counters.unpin("n{name}")
+        :remove(name) => {
+          _ = run_command(:remove("n{name}"), "ann", counters)
+          counted.retain(((each, _)) => each != "n{name}")
+        }
         :wait(pause) => {
           sim.sleep(pause.seconds * 1s)
           now += pause.seconds
@@ -89,7 +93,8 @@ fn expect_exact_reports(steps: [Step]) {
       }
 
       for (name, core) in sent {
-        count(counters, "r{counted.size}", "n{name}", core)
+        id_count += 1
+        count(counters, "r{id_count}", "n{name}", core)
         counted.push(("n{name}", now))
       }
 
@@ -98,7 +103,7 @@ fn expect_exact_reports(steps: [Step]) {
   })
 }
 
-test "the busiest names are the first ten of a full sort, whatever is split or merged" (
+test "the busiest names are the first ten of a full sort, whatever is split, merged or removed" (
   steps: Steps,
 ) {
   expect_exact_reports(steps)

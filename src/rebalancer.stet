@@ -7,6 +7,20 @@ import ./stripes { Stripes }
 
 const period = 1s
 
+// The counters that are cooling, from one look to the next.
+pub locked port CoolDowns = CoolingCounters { exchange, forget }
+
+pub type CoolingCounters { by_name: Map<Text, Cooling> = Map() }
+
+pub fn new() -> CoolingCounters { CoolingCounters {} }
+
+fn CoolingCounters.exchange(edit self, take next: Map<Text, Cooling>) -> Map<Text, Cooling> {
+  replace(edit @by_name, next)
+}
+
+// The next counter of a name that's removed mustn't inherit its cool-down.
+fn CoolingCounters.forget(edit self, name: Str) { @by_name.swap_remove(name) }
+
 // Takes the counters that were cooling before this interval, and returns those that are after it.
 fn rebalance(
   counters: Counters,
@@ -50,12 +64,13 @@ pub fn run(counters: Counters, policy: Policy) {
     cause is :rate and 1 <= count <= policy.ceiling
   }
 
-  var cooling = Map<Text, Cooling>(), since = Clock.monotonic()
+  var since = Clock.monotonic()
   while tasks.sleep(period) is :woke {
     now = Clock.monotonic()
     interval = now - replace(edit since, now)
     counters.end_interval(ends_stretch: Journal.add_interval(interval))
-    cooling = rebalance(counters, policy, interval, cooling)
+    was_cooling = CoolDowns.exchange(Map())
+    _ = CoolDowns.exchange(rebalance(counters, policy, interval, was_cooling))
     counters.sweep(now)
   }
 }

@@ -4,7 +4,7 @@ import sim
 import ./protocol { Increment }
 import ./stripes { stripe_count }
 
-with Stripes = stripes.new(), Journal = journal.new()
+with Stripes = stripes.new(), Journal = journal.new(), CoolDowns = new()
 
 const window = 5s
 const test_policy = Policy { ceiling: 4, split_rate: 20, cool_down: 3s }

@@ -5,7 +5,7 @@ import /src/counters { Counters }
 import /src/journal { Journal }
 import /src/policy { Policy }
 import /src/protocol { Increment }
-import /src/rebalancer
+import /src/rebalancer { CoolDowns }
 import /src/stripes { Stripes }
 
 fn memory_now() -> Int {
@@ -95,7 +95,9 @@ fn check_use_takes_no_room(name_size: Int, shard_count: Int) {
   for name in names { _ = counters.resize(name, shard_count, :rate) }
   accepted = memory()
 
-  peak = with Clock = FastClock { start: Clock.monotonic() }, Journal = journal.new() {
+  peak = with Clock = FastClock { start: Clock.monotonic() },
+      Journal = journal.new(),
+      CoolDowns = rebalancer.new() {
     tasks.cancel_when(
       () => peak_while_using(counters, names),
       () => rebalancer.run(counters, policy),
