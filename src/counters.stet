@@ -22,7 +22,12 @@ const max_memory_percent_for_new_names = 50
 // refused at 70%.
 const max_memory_percent_for_resizes = 60
 
-// Memory that something else needs now and then, in pages of 4 KB. Both limits above allow for it.
+// A name that takes a removed counter's room needs little or no more memory. One whose table might
+// double stops sooner, so that the tables can't use up the others' margin.
+const max_memory_percent_for_vacancies = 60
+const max_memory_percent_for_vacancies_in_full_tables = 55
+
+// Memory that something else needs now and then, in pages of 4 KB. The limits above allow for it.
 type ReservedPages = Int where 0 <= it <= 1_000_000
 
 // Knows which stripes to use. The counters themselves are behind the Stripes port.
@@ -144,8 +149,16 @@ fn Counters.try_admit(self, row: [StripeIndex], name: Str) -> Bool {
     or Stripes.try_admit(0, @max_counters) returned false
 
   if Stripes.shard(row[0], name) is not none { return true }
-  not serving.lasts_past(max_memory_percent_for_new_names, @reserved_pages)
-    and Stripes.try_admit(0, @max_counters)
+  not serving.lasts_past(memory_percent_for(row[0], name), @reserved_pages)
+    and Stripes.try_admit(0, @max_counters, name)
+}
+
+// How much of the memory may be in use when this new name is accepted. The caller has to hold its
+// home stripe and the first.
+fn memory_percent_for(home: StripeIndex, name: Str) -> Int {
+  if not Stripes.vacancies(0).fits(name) { return max_memory_percent_for_new_names }
+  if Stripes.has_spare_slot(home) { return max_memory_percent_for_vacancies }
+  max_memory_percent_for_vacancies_in_full_tables
 }
 
 // How many times the amount has gone into a total, by one shard or by the whole counter.
@@ -372,7 +385,7 @@ pub fn Counters.remove(self, name: Str) -> u64? {
     total = @gather(row, name).total()
     @erase(row, name)
     reroute(name, Route {})
-    Stripes.release(0)
+    Stripes.release(0, name)
     Stripes.mark_unsaved(0, name)
     total
   }

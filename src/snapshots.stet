@@ -115,7 +115,7 @@ pub fn Counters.restore(self, state: CounterState) fails ResizeError {
 
   row = @row(name)
   atomic Stripes[0, row[0], ..row] {
-    if Stripes.shard(row[0], name) is none { _ = Stripes.try_admit(0, Size.max_items()) }
+    if Stripes.shard(row[0], name) is none { _ = Stripes.try_admit(0, Size.max_items(), name) }
     @scatter(row, name, counter, Traffic {})
   }
 
@@ -133,7 +133,7 @@ pub fn Counters.restore_removal(self, name: Str) {
   atomic Stripes[0, row[0], ..row] {
     if not @has(row, name) { return }
     @erase(row, name)
-    Stripes.release(0)
+    Stripes.release(0, name)
   }
 }
 

@@ -22,6 +22,8 @@ Unlocked is Stripes {
     pages_to_grow,
     try_admit,
     release,
+    vacancies,
+    has_spare_slot,
     mark_unsaved,
     take_unsaved,
     restore_id,

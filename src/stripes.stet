@@ -4,6 +4,7 @@ import ./protocol { Increment, Outcome }
 import ./receipts { Receipt, Receipts }
 import ./shards { Shard, ShardCount }
 import ./traffic { Busy, Traffic }
+import ./vacancies { Vacancies }
 
 // No two shards of a counter are in the same stripe.
 pub const stripe_count = shards.max_shards
@@ -30,6 +31,8 @@ pub locked port Stripes = Stripe {
   pages_to_grow,
   try_admit,
   release,
+  vacancies,
+  has_spare_slot,
   mark_unsaved,
   take_unsaved,
   restore_id,
@@ -63,8 +66,9 @@ pub type Stripe {
 
   receipts: Receipts = Receipts.new(),
 
-  // How many counters there are in all. Only the first stripe's is used.
+  // These are for all the counters. Only the first stripe's are used.
   counter_count: Size = 0,
+  vacancies: Vacancies = Vacancies.new(),
 
   is_saving: Bool,
   unsaved: Unsaved = Unsaved {},
@@ -288,19 +292,26 @@ fn Stripe.pages_to_grow(self, _stripe: Int, name: Str, more_shards: ExtraShards)
 }
 
 // Counts a new counter, unless there are too many.
-fn Stripe.try_admit(edit self, _stripe: Int, max_counters: Size) -> Bool {
+fn Stripe.try_admit(edit self, _stripe: Int, max_counters: Size, name: Str) -> Bool {
   claim result == (old @counter_count < max_counters)
   claim @counter_count == old @counter_count + if result { 1 } else { 0 }
 
   if @counter_count >= max_counters { return false }
   @counter_count += 1
+  @vacancies.fill(name)
   true
 }
 
 // Frees the place of a counter that's removed.
-fn Stripe.release(edit self, _stripe: Int) {
+fn Stripe.release(edit self, _stripe: Int, name: Str) {
   require @counter_count > 0
   claim @counter_count == old @counter_count - 1
 
   @counter_count -= 1
+  @vacancies.add(name)
 }
+
+fn Stripe.vacancies(self, _stripe: Int) -> Vacancies { @vacancies }
+
+// Returns true if the table has held more shards than it does, so that another can't make it grow.
+fn Stripe.has_spare_slot(self, _stripe: Int) -> Bool { @shards.size < @shards_peak.size }

@@ -1,0 +1,154 @@
+// Checks that the built server gives removed counters' memory to new names. slow/removal.stet does
+// so at full size.
+import net
+import settings
+import streams
+import tasks
+import ./full_restart { add, send_many }
+import ./server { Machine, ask, connect, kill, start, stop }
+
+fn next_line(connection: net.Conn, edit reader: streams.LineReader) -> Text {
+  if not connection.next_line(edit reader) { panic("the control connection was closed") }
+  reader.line().utf8_lossy()
+}
+
+// Each name has to have that total, or else no counter. Many operators remove them at once.
+pub fn remove_all(port: net.Port, names: [Text], total: Int?) {
+  tasks.each_index(32, operator => {
+    connection = net.connect("127.0.0.1", port)
+    var reader = streams.LineReader.new(4096)
+    connection.add("auth {server.token}\n")
+    if next_line(connection, edit reader) != "ok" { panic("the sign-in failed") }
+    for index in operator..names.size by 32 {
+      connection.add("remove {names[index]}\n")
+      expected: List<Text> = match total {
+        some(amount) => ["removed {names[index]} {amount}", "ok"]
+        none => ["refused unknown"]
+      }
+
+      for line in expected {
+        reply = next_line(connection, edit reader)
+        if reply != line { panic("removal {index} got {reply}") }
+      }
+    }
+  }) catch e {
+    panic("removing: {e}")
+  }
+}
+
+fn name_of(prefix: Str, number: Int, size: Int) -> Text {
+  prefix + number.zero_pad(size - prefix.size)
+}
+
+// Makes names at that rate until they're refused, each with a total of 1.
+fn fill(port: net.Port, prefix: Str, name_size: Int, rate: Int) -> List<Text> {
+  begun = Clock.monotonic()
+  made = send_many(port, 1_000_000, client_count: 8, (socket, number) => {
+    _ = tasks.sleep(begun + number * 1s / rate - Clock.monotonic())
+    add(socket, "{prefix}{number}", name_of(prefix, number, name_size)) == "counted"
+  })
+
+  made.map(number => name_of(prefix, number, name_size))
+}
+
+// Returns the names that were accepted, each with a total of 1.
+fn offer(port: net.Port, round: Int, names: [Text]) -> List<Text> {
+  tasks
+    .map_index(8, client => {
+      socket = connect(port)
+      var made = List<Text>()
+      for index in client..names.size by 8 {
+        name = names[index]
+        if add(socket, "{round}-{index}", name) == "counted" { made.push(name) }
+      }
+
+      made
+    })
+    .flatten()
+}
+
+fn check_totals(port: net.Port, names: [Text]) {
+  right = send_many(
+    port,
+    names.size,
+    (socket, index) => ask(socket, "get", "g{index}", names[index])[2] == "1",
+  )
+  if right.size != names.size { panic("a total was lost") }
+}
+
+fn check_replaced(removed: [Text], made: [Text]) {
+  Log.line("{made.size} names took the room of {removed.size}")
+  if removed.size < 1000 or 10 * made.size < 9 * removed.size { panic("that's too few") }
+}
+
+pub fn check_replacing_all(port: net.Port, machine: Machine) {
+  options: List<Text> = ["--data", "all", "--id-window", "1s"]
+  first = start(port, options, machine)
+  removed = fill(port, "a", name_size: 20, rate: 4000)
+  remove_all(port, removed, total: 1)
+  _ = tasks.sleep(5s)
+  made = fill(port, "b", name_size: 20, rate: 4000)
+  check_replaced(removed, made)
+  kill(first)
+
+  second = start(port, options, machine)
+  check_totals(port, made)
+  remove_all(port, removed, total: none)
+  stop(second)
+}
+
+// Every third name goes, again and again, which frees no whole table or page. That has to leave
+// room for increments, and the same settings still have to restart.
+pub fn check_turnover(port: net.Port, machine: Machine, name_size: Int, rounds: Int) {
+  options: List<Text> = ["--data", "turnover-{name_size}", "--id-window", "1ms"]
+  first = start(port, options, machine)
+  var names = fill(port, "a", name_size, rate: 8000)
+  for round in 0..rounds {
+    var removed = List<Text>(), kept = List<Text>()
+    for index, name in names {
+      if index % 3 == 0 { removed.push(name) } else { kept.push(name) }
+    }
+
+    remove_all(port, removed, total: 1)
+
+    // A name whose table would have to double may be refused, while others still fit.
+    offered = List.filled_by(2 * removed.size, number => name_of("b{round}-", number, name_size))
+    made = offer(port, round, offered)
+    check_replaced(removed, made)
+    names = kept + made
+  }
+
+  used = send_many(port, names.size, (socket, index) => {
+    ask(socket, "add", index.zero_pad(128), "{names[index]} 0", patience: 30s)[2] == "counted"
+  })
+
+  if used.size != names.size { panic("an increment was refused") }
+  kill(first)
+  second = start(port, options, machine)
+  check_totals(port, names)
+  stop(second)
+}
+
+fn check_removal_with_memory_full_of_ids(port: net.Port) {
+  running = start(port, ["--data", "ids", "--id-window", "1h"], Machine { memory: "20MB" })
+  name = "n".repeat(1024)
+  counted = send_many(
+    port,
+    1_000_000,
+    (socket, number) => add(socket, number.zero_pad(128), name) == "counted",
+  )
+  remove_all(port, [name], total: counted.size)
+  if add(connect(port), 0.zero_pad(128), name) != "duplicate" { panic("an id was forgotten") }
+  stop(running)
+}
+
+fn main() {
+  port = settings.port("PORT") else panic("PORT isn't set")
+  machine = Machine { memory: "24MB" }
+  _ = tasks.all(
+    () => check_replacing_all(port, machine),
+    () => check_turnover(port + 1, machine, name_size: 20, rounds: 4),
+    () => check_turnover(port + 2, machine, name_size: 1024, rounds: 4),
+    () => check_removal_with_memory_full_of_ids(port + 3),
+  )
+}
