@@ -26,6 +26,7 @@
 - A restart keeps every counter, even above `--max-counters` or with a total of 0. A pin above `--max-shards` makes it exit with 2.
 - With `--data`, 4 MB for saving counts as in use when a name, a split or a pin asks for room.
 - Data fits a lower memory limit if the counters, the pins and those 4 MB take at most 60% of it, and the counters, pins and ids at most 75%.
+- Removed counters stay in the folder until the log is rewritten, and a restart under a lower limit needs room for them meanwhile. A rewrite begins within a second, once they took 1 MB and an eighth of the memory in use.
 - A start with `--data` uses fewer cores, and logs that, if all of them would take the room for increments.
 - With `--data`, the server exits with 1 at the first write that fails, or once a save has taken 30 seconds.
 - Damage to the last write before a crash, or a log that has lost its end since one, can't be told from the crash, so the restart goes on without it.

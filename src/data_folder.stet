@@ -28,6 +28,10 @@ const clock_period = 500ms
 // Fewer ids than this take too little of the folder to be worth a checkpoint when they expire.
 const many_ids = 10_000
 
+// Removed counters are worth a checkpoint once they took this many bytes, and an eighth of the
+// memory that's in use.
+const many_removed_bytes = 1_000_000
+
 // What may be restored under a lower memory limit than the last. Counters and pins have to leave
 // room for increments, as pins do in a running server. Ids expire, so they only have to leave room
 // to work.
@@ -124,8 +128,9 @@ fn restore_counters(path: Path, counters: Counters) -> LastRun {
       counters.restore(CounterState { ..state, pin: none }) catch _ { return false }
     }
 
-    // The last limit isn't known yet, but under its own, no run's counters come near this.
-    refuse_if_memory_is_past(max_memory_percent_with_ids)
+    // This goes by the record's own limit. Under that, counters that were removed later may seem
+    // to take too much, since the runtime is slow to notice what has been freed.
+    if last.had_more_memory() { refuse_if_memory_is_past(max_memory_percent_with_ids) }
     true
   }) catch error.Error { cause: :missing, .. } {}
 
@@ -218,14 +223,20 @@ fn Folder.write_checkpoint(self, checkpoint: wal.Checkpoint) -> Bool {
   is_whole and saves.wait(Saves.ask())
 }
 
-// A log that has stopped growing would keep a flood's ids long after their windows. This returns
-// once it's canceled.
+// A log that has stopped growing would keep a flood's ids long after their windows, and removed
+// counters too, which a restart needs memory for. This returns once it's canceled.
 fn Folder.shrink_after_floods(self) {
-  var peak = Peak.new()
+  var peak = Peak.new(), dropped_bytes = 0
   while tasks.sleep(1s) is :woke {
     count = @counters.id_count()
     peak.note(count)
-    if peak.size >= many_ids and peak.try_reset(count) { _ = wal.checkpoint_now() }
+    removed_bytes = @counters.removed_bytes()
+    in_use = runtime.read(:memory_long_lived) else 0
+    if (peak.size >= many_ids and peak.try_reset(count))
+        or removed_bytes - dropped_bytes >= max(many_removed_bytes, in_use / 8) {
+      dropped_bytes = removed_bytes
+      _ = wal.checkpoint_now()
+    }
   }
 }
 

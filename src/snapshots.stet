@@ -89,6 +89,9 @@ pub fn Counters.id_count(self) -> Int {
   count
 }
 
+// About how much memory the counters that have been removed took, in all.
+pub fn Counters.removed_bytes(self) -> Int { Stripes.vacancies(0).ever_left }
+
 // Makes the counter as it was saved, whatever the quota of names. Nothing here is refused for lack
 // of memory either, so the caller has to watch that. A later call can replace a state, unless that
 // had a pin.
@@ -134,6 +137,9 @@ pub fn Counters.restore_removal(self, name: Str) {
     if not @has(row, name) { return }
     @erase(row, name)
     Stripes.release(0, name)
+
+    // The run that saved this may have given the table's room to later names.
+    Stripes.free_spare_room(row[0])
   }
 }
 

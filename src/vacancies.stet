@@ -3,7 +3,16 @@
 // The runtime can't show it. It counts whole tables and pages, so unless most of the counters go, a
 // full server would look as full as before.
 
-pub type Vacancies { places: Int = 0, name_bytes: Int = 0 }
+// About what a counter takes besides its name.
+const place_size = 150
+
+pub type Vacancies {
+  places: Int = 0,
+  name_bytes: Int = 0,
+
+  // About how many bytes have been left in all, whether or not they've been taken since.
+  pub readonly ever_left: Int = 0,
+}
   claim @places >= 0 and @name_bytes >= 0
 
 pub fn Vacancies.new() -> Vacancies { Vacancies {} }
@@ -12,6 +21,7 @@ pub fn Vacancies.new() -> Vacancies { Vacancies {} }
 pub fn Vacancies.add(edit self, name: Str) {
   @places = @places.saturating_add(1)
   @name_bytes = @name_bytes.saturating_add(name.size)
+  @ever_left = @ever_left.saturating_add(place_size + name.size)
 }
 
 // A place is in a table and a name is outside it, so neither kind of room stands in for the other.
@@ -20,9 +30,11 @@ pub fn Vacancies.fits(self, name: Str) -> Bool { @places > 0 and name.size <= @n
 // Every new name takes its part, even if it didn't need to. Once either kind runs out, what's left
 // of the other is dropped, since other names may well have taken it by the next removal.
 pub fn Vacancies.fill(edit self, name: Str) {
-  self = if @places > 1 and name.size < @name_bytes {
-    Vacancies { places: @places - 1, name_bytes: @name_bytes - name.size }
+  if @places > 1 and name.size < @name_bytes {
+    @places -= 1
+    @name_bytes -= name.size
   } else {
-    Vacancies {}
+    @places = 0
+    @name_bytes = 0
   }
 }

@@ -4,7 +4,7 @@ import net
 import settings
 import streams
 import tasks
-import ./full_restart { add, send_many }
+import ./full_restart { add, folder_size, send_many }
 import ./server { Machine, ask, connect, kill, start, stop }
 
 fn next_line(connection: net.Conn, edit reader: streams.LineReader) -> Text {
@@ -129,6 +129,24 @@ pub fn check_turnover(port: net.Port, machine: Machine, name_size: Int, rounds: 
   stop(second)
 }
 
+// Soon after most counters have gone, the folder is small again, and a lower limit will do.
+fn check_shrinking(port: net.Port) {
+  options: List<Text> = ["--data", "shrunk", "--id-window", "1ms"]
+  first = start(port, options, Machine { memory: "256M" })
+  names = offer(port, 0, List.filled_by(20_000, number => name_of("a", number, 1024)))
+
+  // This start makes a checkpoint, so the removals' records alone are too few to set off another.
+  kill(first)
+  second = start(port, options, Machine { memory: "256M" })
+  remove_all(port, names[..16_000], total: 1)
+  server.wait_until("a small folder", () => folder_size("shrunk") < 12_000_000)
+  kill(second)
+
+  third = start(port, options, Machine { memory: "25MB" })
+  check_totals(port, names[16_000..])
+  stop(third)
+}
+
 fn check_removal_with_memory_full_of_ids(port: net.Port) {
   running = start(port, ["--data", "ids", "--id-window", "1h"], Machine { memory: "20MB" })
   name = "n".repeat(1024)
@@ -150,5 +168,6 @@ fn main() {
     () => check_turnover(port + 1, machine, name_size: 20, rounds: 4),
     () => check_turnover(port + 2, machine, name_size: 1024, rounds: 4),
     () => check_removal_with_memory_full_of_ids(port + 3),
+    () => check_shrinking(port + 4),
   )
 }
