@@ -81,6 +81,7 @@ fn Counters.row(self, name: Str) -> List<StripeIndex> {
 // Every counter has a shard in its home stripe. The caller has to hold that.
 fn Counters.has(self, row: [StripeIndex], name: Str) -> Bool {
   proved require @is_row(row, name)
+  claim last Stripes.shard(@stripe_of(name), name) returned first and result == (first is not none)
 
   Stripes.shard(row[0], name) is not none
 }
@@ -145,8 +146,16 @@ fn Counters.try_admit(self, row: [StripeIndex], name: Str) -> Bool {
   claim last Stripes.shard(@stripe_of(name), name) returned first
     and result == (first is not none or Stripes.try_admit(0, @max_counters) returned true)
   claim result
-    or serving.lasts_past(50, @reserved_pages) returned true
+    or (last serving.lasts_past(percent, @reserved_pages) returned true and percent >= 50)
     or Stripes.try_admit(0, @max_counters) returned false
+
+  // Only a name that fits in what removals have left is accepted past half, and none past 60%.
+  claim before Stripes.try_admit(_, _, admitted) {
+    admitted == name
+      and last serving.lasts_past(percent, @reserved_pages) returned false
+      and (percent == 50
+        or (percent <= 60 and last Stripes.vacancies(0) returned left and left.fits(name)))
+  }
 
   if Stripes.shard(row[0], name) is not none { return true }
   not serving.lasts_past(memory_percent_for(row[0], name), @reserved_pages)
@@ -379,6 +388,33 @@ pub fn Counters.unpin(self, name: Str) {
 // Returns the counter's last total, or none if the name has no counter. Its ids stay for their
 // windows, or a resend of an increment that's in that total would be counted again.
 pub fn Counters.remove(self, name: Str) -> u64? {
+  // It's done in full if the name has a counter. Otherwise nothing changes.
+  claim last Counters.has(self, _, name) returned exists and exists == (result is not none)
+  claim Counters.erase.calls.size == if result is none { 0 } else { 1 }
+  claim reroute.calls.size == Counters.erase.calls.size
+  claim Stripes.release.calls.size == Counters.erase.calls.size
+  claim Stripes.mark_unsaved.calls.size == Counters.erase.calls.size
+
+  // The total is all that the counter had just before it went.
+  claim if result is some(total) {
+    last Counters.gather(self, _, name) returned found and total == found.total()
+  }
+
+  claim before Counters.gather(_, _, _) { Counters.erase never called }
+
+  // It touches no other counter, and no id.
+  claim before Stripes.set_shard(_, erased, shard, _) { erased == name and shard is none }
+  claim before reroute(routed, route) { routed == name and route == Route {} }
+  claim before Stripes.release(stripe, _) { stripe == 0 }
+  claim before Stripes.mark_unsaved(_, marked) { marked == name }
+  claim never uses Stripes except [
+    Stripes.shard,
+    Stripes.set_shard,
+    Stripes.set_route,
+    Stripes.release,
+    Stripes.mark_unsaved,
+  ]
+
   row = @row(name)
   atomic Stripes {
     if not @has(row, name) { return none }

@@ -90,6 +90,14 @@ fn run_and_save(command: Command, operator: Str, counters: Counters) -> Text {
 }
 
 fn run_command(command: Command, operator: Str, counters: Counters) -> Text {
+  // Only the counter that was named is removed, and the operator is told the total that it had.
+  claim before Counters.remove(_, name) { command is :remove(named) and name == named }
+  claim if command is :remove(name) {
+    Counters.remove.calls.size == 1
+      and last Counters.remove(_, name) returned last_total
+      and result == removal_reply(name, last_total)
+  }
+
   match command {
     :pin(name, count) => {
       change = counters.resize(name, count, :pin) catch reason { return "refused {reason.name}\n" }
@@ -101,15 +109,23 @@ fn run_command(command: Command, operator: Str, counters: Counters) -> Text {
       logging.info("unpin", [("name", "{name}"), ("operator", "{operator}")])
     }
     :remove(name) => {
-      total = counters.remove(name) else return "refused unknown\n"
-      CoolDowns.forget(name)
-      log_removal(name, total, operator)
-      return "removed {name} {total}\nok\n"
+      last_total = counters.remove(name)
+      if last_total is some(total) {
+        CoolDowns.forget(name)
+        log_removal(name, total, operator)
+      }
+
+      return removal_reply(name, last_total)
     }
     :report => return report(counters)
   }
 
   "ok\n"
+}
+
+fn removal_reply(name: Str, last_total: u64?) -> Text {
+  total = last_total else return "refused unknown\n"
+  "removed {name} {total}\nok\n"
 }
 
 // This may be the only record of a total that's to be billed, and `logging.info` would cut a long

@@ -78,6 +78,14 @@ pub fn unpin_never_panics(counters: Counters, take state: List<Stripe>, name: St
   with Stripes = state { counters.unpin(name) }
 }
 
+// That the count of counters includes this one is checked at run time.
+pub fn remove_never_panics(counters: Counters, take state: List<Stripe>, name: Str) {
+  proved require state.size == stripe_count
+  claim never panics except [Counters.assemble, Stripe.release]
+
+  with Stripes = state { _ = counters.remove(name) }
+}
+
 pub fn sweep_never_panics(counters: Counters, take state: List<Stripe>, now: MonotonicTime) {
   proved require state.size == stripe_count
   claim never panics

@@ -14,6 +14,7 @@ pub data Snapshot {
 // Returns none if the name has no counter. The caller has to hold the row.
 fn Counters.state_of(self, row: [StripeIndex], name: Str) -> CounterState? {
   proved require @is_row(row, name)
+  claim last Counters.has(self, _, name) returned exists and exists == (result is not none)
   claim if result is some(state) {
     last Counters.gather(self, _, name) returned found
       and last Stripes.route(_, name) returned route
@@ -132,6 +133,11 @@ pub fn Counters.restore(self, state: CounterState) fails ResizeError {
 // Takes away a counter that an earlier call restored without a pin. The name needn't have one,
 // since a checkpoint may already lack it.
 pub fn Counters.restore_removal(self, name: Str) {
+  claim before Counters.erase(_, _, erased) { erased == name }
+  claim last Counters.has(self, _, name) returned exists
+    and Counters.erase.calls.size == if exists { 1 } else { 0 }
+  claim Stripes.release.calls.size == Counters.erase.calls.size
+
   row = @row(name)
   atomic Stripes[0, row[0], ..row] {
     if not @has(row, name) { return }

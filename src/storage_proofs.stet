@@ -1,5 +1,5 @@
 // Proves that the stripes keep each counter as it was stored, through any sequence of gathers,
-// scatters and adds to one shard. The server runs nothing in this file.
+// scatters, erasures and adds to one shard. The server runs nothing in this file.
 //
 // It supposes that those steps come one after another. The `atomic` blocks see to that.
 part of counters
@@ -144,6 +144,32 @@ pub fn Storage.scatter(edit self, name: Str, counter: Counter, more: Traffic) {
 
   @state.scatter(@counters, @counters.row(name), name, counter, more)
   @stored = proof_only(@stored.with_entry(name, counter))
+}
+
+fn Unlocked.erase(edit self, counters: Counters, row: [StripeIndex], name: Str) {
+  proved require counters.is_row(row, name)
+  claim never panics
+  claim every stripe in row { @at(stripe, name) is none }
+  claim every stripe in 0..stripe_count {
+    every other: Text {
+      (other == name and row.has(stripe)) or @at(stripe, other) == (old self).at(stripe, other)
+    }
+  }
+
+  with Stripes = edit self { counters.erase(row, name) }
+}
+
+// No shard is left behind for the name's next counter to find, and every other counter is as it
+// was.
+pub fn Storage.erase(edit self, name: Str) {
+  claim never panics
+  claim not @stored.has(name)
+  claim every other: Text {
+    other == name or @stored.get(other) == (old @stored).get(other)
+  }
+
+  @state.erase(@counters, @counters.row(name), name)
+  @stored = proof_only(@stored.without(name))
 }
 
 fn Unlocked.add_at(edit self, stripe: StripeIndex, name: Str, amount: u64) -> Bool {

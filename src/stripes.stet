@@ -304,9 +304,9 @@ fn Stripe.try_admit(edit self, _stripe: Int, max_counters: Size, name: Str) -> B
 
 // Frees the place of a counter that's removed.
 fn Stripe.release(edit self, _stripe: Int, name: Str) {
-  require @counter_count > 0
   claim @counter_count == old @counter_count - 1
 
+  if @counter_count == 0 { panic("every counter was counted when it was made") }
   @counter_count -= 1
   @vacancies.add(name)
 }
