@@ -1,11 +1,11 @@
-// Checks that the built server gives removed counters' memory to new names. slow/removal.stet does
-// so at full size.
+// Removes counters from the built server under load, and checks that their memory goes to new
+// names. slow/removal.stet does the second at full size.
 import net
 import settings
 import streams
 import tasks
 import ./full_restart { add, folder_size, send_many }
-import ./server { Machine, ask, connect, kill, start, stop }
+import ./server { Machine, ask, connect, kill, operate, start, stop }
 
 fn next_line(connection: net.Conn, edit reader: streams.LineReader) -> Text {
   if not connection.next_line(edit reader) { panic("the control connection was closed") }
@@ -14,7 +14,7 @@ fn next_line(connection: net.Conn, edit reader: streams.LineReader) -> Text {
 
 // Each name has to have that total, or else no counter. Many operators remove them at once.
 pub fn remove_all(port: net.Port, names: [Text], total: Int?) {
-  tasks.each_index(32, operator => {
+  tasks.each_index(min(names.size, 32), operator => {
     connection = net.connect("127.0.0.1", port)
     var reader = streams.LineReader.new(4096)
     connection.add("auth {server.token}\n")
@@ -134,17 +134,13 @@ fn check_shrinking(port: net.Port) {
   options: List<Text> = ["--data", "shrunk", "--id-window", "1ms"]
   first = start(port, options, Machine { memory: "256M" })
   names = offer(port, 0, List.filled_by(20_000, number => name_of("a", number, 1024)))
-
-  // This start makes a checkpoint, so the removals' records alone are too few to set off another.
-  kill(first)
-  second = start(port, options, Machine { memory: "256M" })
   remove_all(port, names[..16_000], total: 1)
   server.wait_until("a small folder", () => folder_size("shrunk") < 12_000_000)
-  kill(second)
+  kill(first)
 
-  third = start(port, options, Machine { memory: "25MB" })
+  second = start(port, options, Machine { memory: "25MB" })
   check_totals(port, names[16_000..])
-  stop(third)
+  stop(second)
 }
 
 fn check_removal_with_memory_full_of_ids(port: net.Port) {
@@ -160,6 +156,40 @@ fn check_removal_with_memory_full_of_ids(port: net.Port) {
   stop(running)
 }
 
+// Pins the counter and removes it, over and over. Returns the sum of its totals once it's canceled.
+fn keep_billing(port: net.Port) -> Int {
+  var billed = 0
+  while tasks.sleep(5ms) is :woke {
+    reply = tasks.uncanceled(1m, () => {
+      _ = operate(port, "pin hot {Random.below(8) + 1}")
+      operate(port, "remove hot")
+    })
+
+    billed += (reply[0].cut_last(' ').1?.to_int() else panic("no total"))
+  }
+
+  billed
+}
+
+// Each increment is sent twice, and its counter is often removed in between.
+fn check_billing_under_load(port: net.Port) {
+  options: List<Text> = ["--data", "billed", "--id-window", "1h"]
+  first = start(port, options, Machine { memory: "256M" })
+  (_, billed) = tasks.race(
+    () => send_many(port, 20_000, (socket, number) => {
+      add(socket, "r{number}", "hot") == "counted"
+        and add(socket, "r{number}", "hot") == "duplicate"
+    }),
+    () => keep_billing(port),
+  )
+
+  kill(first)
+  second = start(port, options, Machine { memory: "256M" })
+  left = ask(connect(port), "get", "g", "hot")[2]
+  if billed == 0 or left != "{20_000 - billed}" { panic("{billed} were billed, and {left} left") }
+  stop(second)
+}
+
 fn main() {
   port = settings.port("PORT") else panic("PORT isn't set")
   machine = Machine { memory: "24MB" }
@@ -170,4 +200,5 @@ fn main() {
     () => check_removal_with_memory_full_of_ids(port + 3),
     () => check_shrinking(port + 4),
   )
+  check_billing_under_load(port)
 }
