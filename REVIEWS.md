@@ -42,3 +42,44 @@ README.md or NOTES.md names each of these, and each was tried.
 - A server full of the longest pins, with 60 operators who ask for reports and never read them.
 - Each file of the folder removed, emptied, cut or with a bit flipped, after a stop and after a kill. Apart from the gap above, each start was refused or had the right total.
 - A second server on the same ports, or on the same folder through a link, is refused. A folder that's removed or replaced while in use makes the server exit with 1. When it was moved aside and a copy put in its place, one more increment was acknowledged first, which the copy lacks.
+
+## 2027-01-07, second review, at 0b736fb
+
+Four more bugs were seen, all in the built program. None gave a wrong total or lost an acknowledged increment. The code is the same as in the review above, whose bugs and gaps weren't tried again.
+
+### Bugs, worst first
+
+**1. After a few floods of ids, a server with hardly any counters refuses every new name until it's restarted.**
+- Input: `STET_MEMORY=40MB` and `--id-window 10s`, with one client and ids of 36 bytes. Flood it with increments until they're `full`: 49 of every 50 go to one name, and the other makes a new name of the same length. Wait 13 s, so that every id expires. Do that with names of 1,000, 700, 500, 400, 200 and 100 bytes in turn. Leave it idle for a minute, and then offer new names of 300 bytes. Nothing is removed, split or pinned.
+- Right: about 35,000 are accepted, as a new server takes 36,844, and the floods' counters should take about 1 MB by README.md's figures. NOTES.md says that the room a flood of ids took "is given back for any use", and README.md that ids "give their memory back".
+- Seen: none was accepted in three runs of four, and 2,789 in the other. Those three had 1,205 to 1,285 counters, and `add q short 1` was `full` too in the two that tried it. Increments to the counters that it had still worked. With `--data`, two runs accepted 0 and 51, and a run that was restarted after the floods accepted 29,370.
+- It doesn't need long names or a small limit. With floods of 100, 80, 60, 45, 30 and 20 bytes, 30,227 names of 40 bytes then fitted, against 82,413. At 200 MB, the first input left room for 35,346 names, against 223,617. A single flood, with one new name of 200 bytes in every 20 increments, cost a quarter of the room. Floods that made no new names as they went cost nothing.
+
+**2. On a machine with many cores, a new server with a small memory limit never counts anything.**
+- Input: an empty folder, `--data`, `STET_MEMORY=16MB` and `STET_CORES=32`, which stands for a small container on a large machine. Send `add 1 a 1`.
+- Right: `ok 1 counted`. README.md says that 16 MB is enough, and NOTES.md that a start with `--data` "uses fewer cores, and logs that, if all of them would take the room for increments".
+- Seen: it logs "there's only memory for 29 of 32 cores" and starts. Then every increment and pin is `full`, with no counters and no ids, and still is a minute later. The same happens at 16 MB with 24 or 64 cores, and at 24 MB with 64. With 24 cores, the log says nothing about cores. 16 MB with 16 cores works.
+
+**3. With long pins and a small memory limit, `report` gets no answer while ids fill the memory.**
+- Input: `STET_MEMORY=16MB` and `--id-window 1h`. Add to a name of 20 bytes. Pin names of 1,024 bytes at 4 shards until one is refused, which makes 92. Add to the first name with new ids until that's `full`, and then send `report`.
+- Right: the report. Rule 7 in NOTES.md says that pins "always leave memory for increments and for operators' commands".
+- Seen: the connection is reset with no reply, on each of five tries in three runs of three. The log has "task stopped: Memory". It happened at 20 MB too, and once in five tries at 24 MB. With `--data` at 16 MB and ids for a name of 200 bytes, 30 pins were enough, in one run. It wasn't seen at 32 MB or more, or with pins of 200 bytes or less. `remove` and `unpin` still worked.
+
+**4. If the log's spare file is replaced while the server runs, the folder grows without limit.**
+- Input: `--data` on a new folder, and `--id-window 1s`. While it runs, copy `counters.1`, which is 64 bytes, and rename the copy over it, as a tool that syncs files does. Send increments to one name for 40 s.
+- Right: a folder of about 23 MB, as without the replacement, or an exit with 1, as when the other file is replaced. README.md says to allow "about four times the size of the counters and the ids within their window".
+- Seen: 527 MB after 7.8 million increments, and still growing. No rewrite of the log worked, and it did log failures. In a shorter run, a restart had the right total.
+
+### Known gaps that could hurt, for the owner to decide
+README.md or NOTES.md names each of these, and each was tried.
+- **A pause of over 30 s stops a busy server.** With `--data`, SIGSTOP for 35 s under load and then SIGCONT made it exit with 1 and "the disk isn't answering", in two runs of two, though the disk was fine. Freezing it for a long snapshot could do that. An idle server, and a pause of 20 s, went on.
+- **A missing spare file is only noticed at the next start.** With the 64-byte `counters.1` deleted, the server acknowledged 700 more increments over 70 s, logged nothing, and stopped with 0. The restart said that "the saved data is missing", which could send an operator back to an older backup. All of it was there: with an empty file of that name, it started with the right total.
+
+### What else was tried, and held
+- Floods of the longest and shortest ids and names, from 16 to 200 MB and on 4 to 64 cores, each through three kills. The same settings always restarted, and the totals were what was acknowledged. So did a full folder's old limit after a start with a higher one, even a start that was refused.
+- Servers full of names and pins, whose cores, up to 64, only became busy afterwards, and 3,000 strangers at the control port. Increments at a modest rate were all counted.
+- Sixteen clients that raced to the 64-bit limit, with pins and unpins of 1 to 64 shards, 20 times. No read went down, and each total ended exactly at the limit.
+- Forty copies of a paused, busy server's folder, half of them opened after a start that SIGTERM cut short. Each had at least the total that was read before the pause.
+- After a kill, a block of the log zeroed or dropped, and its files swapped or doubled. Each start was refused or had the right total. When the file in use was deleted, replaced or cut, the server exited with 1, though after a cut it acknowledged one more increment first.
+- 5,000 removals sent at once, with a half-close, a bad line or a blank line among them: the replies, the log and the counters agreed. Removals all worked during a flood at 16 MB. Long runs of removals or reports, among a million counters, didn't hold up a split.
+- Names of 1,024 bytes of invisible, combining and other odd characters in the removal's log line. Options at their extremes. `--data` as `.`, `../up`, or with a space or a final slash. A second server on the same UDP port, with its own control port, is refused.
