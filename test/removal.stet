@@ -42,13 +42,24 @@ fn name_of(prefix: Str, number: Int, size: Int) -> Text {
 
 // Makes names at that rate until they're refused, each with a total of 1.
 fn fill(port: net.Port, prefix: Str, name_size: Int, rate: Int) -> List<Text> {
-  begun = Clock.monotonic()
-  made = send_many(port, 1_000_000, client_count: 8, (socket, number) => {
-    _ = tasks.sleep(begun + number * 1s / rate - Clock.monotonic())
-    add(socket, "{prefix}{number}", name_of(prefix, number, name_size)) == "counted"
-  })
+  tasks
+    .map_index(8, client => {
+      socket = connect(port)
+      var made = List<Text>(), due = Clock.monotonic() + client * 1s / rate
+      for number in client..1_000_000 by 8 {
+        _ = tasks.sleep(due - Clock.monotonic())
+        name = name_of(prefix, number, name_size)
+        if add(socket, "{prefix}{number}", name) != "counted" { break }
+        made.push(name)
 
-  made.map(number => name_of(prefix, number, name_size))
+        // A stall isn't made up for. That would pass the rate, and the extra ids would take the
+        // names' room.
+        due = max(due + 8s / rate, Clock.monotonic() - 20ms)
+      }
+
+      made
+    })
+    .flatten()
 }
 
 // Returns the names that were accepted, each with a total of 1.
