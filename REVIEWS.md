@@ -83,3 +83,4 @@ README.md or NOTES.md names each of these, and each was tried.
 - After a kill, a block of the log zeroed or dropped, and its files swapped or doubled. Each start was refused or had the right total. When the file in use was deleted, replaced or cut, the server exited with 1, though after a cut it acknowledged one more increment first.
 - 5,000 removals sent at once, with a half-close, a bad line or a blank line among them: the replies, the log and the counters agreed. Removals all worked during a flood at 16 MB. Long runs of removals or reports, among a million counters, didn't hold up a split.
 - Names of 1,024 bytes of invisible, combining and other odd characters in the removal's log line. Options at their extremes. `--data` as `.`, `../up`, or with a space or a final slash. A second server on the same UDP port, with its own control port, is refused.
+- The ticket's case 6 at 24 MB, after test/removal.stet failed it once in the gate. At 4,000 names a second, as many were accepted as were removed, in eight runs of eight. A client that stalled for 3 s and then caught up at over 8,000 a second was refused at 84 to 86%, and had nearly all the rest accepted once its ids had expired. The test did that too, and now keeps to its rate.
