@@ -90,14 +90,19 @@ pub data Machine {
 }
 
 // Returns without waiting for the server to listen.
-pub fn launch(port: net.Port, options: [Text], machine: Machine = Machine {}) -> exec.Child {
+pub fn launch(
+  port: net.Port,
+  options: [Text],
+  machine: Machine = Machine {},
+  log: exec.Stdio = :inherit,
+) -> exec.Child {
   program = Env.get("PROGRAM") else panic("PROGRAM isn't set")
   address = "127.0.0.1:{port}"
   var arguments: List<Text> = ["--listen", address, "--control", address]
   arguments.extend(options)
   setup = exec.Start {
     output: :pipe,
-    error: :inherit,
+    error: log,
     limits: machine.limits,
     settings: [
       exec.EnvVar { name: "OPERATORS", value: "ann:0123456789abcdef" },
@@ -111,8 +116,13 @@ pub fn launch(port: net.Port, options: [Text], machine: Machine = Machine {}) ->
   server
 }
 
-pub fn start(port: net.Port, options: [Text], machine: Machine = Machine {}) -> exec.Child {
-  server = launch(port, options, machine)
+pub fn start(
+  port: net.Port,
+  options: [Text],
+  machine: Machine = Machine {},
+  log: exec.Stdio = :inherit,
+) -> exec.Child {
+  server = launch(port, options, machine, log)
 
   // It prints a line for each of its two ports.
   output = Exec.stream(server, :output) else panic("the server has no output")

@@ -1,0 +1,100 @@
+// Kills the built server during removals, and checks that each counter that went is in the log.
+import exec
+import io
+import net
+import settings
+import streams
+import tasks
+import ./full_restart { add, send_many }
+import ./server { ask, ask_once, connect, kill, start, stop }
+
+// Returns their names. Each has a total of 1.
+fn make_counters(port: net.Port, count: Int) -> List<Text> {
+  names = List.filled_by(count, number => "n{number}")
+  made = send_many(
+    port,
+    count,
+    (socket, number) => add(socket, number.zero_pad(36), names[number]) == "counted",
+  )
+  if made.size != count { panic("a name was refused") }
+  names
+}
+
+// Sends all the commands at once. Returns once they've all worked, or one is refused, or the
+// replies stop for a second.
+fn try_removing(port: net.Port, names: [Text]) {
+  {
+    connection = net.connect("127.0.0.1", port)
+    connection.add("auth {server.token}\n" + names.map(name => "remove {name}\n").join(""))
+    var reader = streams.LineReader.new(4096)
+    for _ in 0..=2 * names.size {
+      if not tasks.limit_waits(1s, () => connection.next_line(edit reader)) { return }
+      if reader.line().starts_with("refused") { return }
+    }
+  } catch _ {}  // The server may be killed at any point.
+}
+
+// Returns what the pipe holds of a server that has ended.
+fn read_pipe(pipe: net.Conn) -> Text {
+  var reader = streams.LineReader.new(4096), log = ""
+  while pipe.next_line(edit reader) { log.add("{reader.line().utf8_lossy()}\n") }
+  log
+}
+
+// Restarts the server. Each name has to read 1, or else have that total in the log.
+fn check_bills(port: net.Port, folder: Str, names: [Text], earlier_log: Str) {
+  file: Path = "./{folder}-restart.log"
+  restarted = start(port, ["--data", folder], log: :file(file, :truncate))
+  log = earlier_log + io.read(file).utf8_lossy()
+  billed = Set.of(log.lines().filter_map(line => {
+    ["info:", "remove", name, "total=1", `operator="ann"`, ..] =
+      line.words().list()[..] else return none
+    copy name
+  }))
+
+  right = send_many(port, names.size, (socket, index) => {
+    ask(socket, "get", "g{index}", names[index])[2] == "1" or billed.has("name=\"{names[index]}\"")
+  })
+
+  if right.size != names.size {
+    panic("in {folder}, a counter has gone and isn't in the log")
+  }
+
+  stop(restarted)
+}
+
+fn check_a_kill(port: net.Port, folder: Str) {
+  file: Path = "./{folder}.log"
+  running = start(port, ["--data", folder], log: :file(file, :truncate))
+  names = make_counters(port, 1600)
+  _ = tasks.all(
+    () => {
+      _ = tasks.sleep(5ms + Random.below(36) * 1ms)
+      kill(running)
+    },
+    () => tasks.each_index(16, operator => try_removing(port, names.chunk(operator, 100))),
+    () => {
+      socket = connect(port)
+      var turn = 0
+      while ask_once(socket, "add", "r{turn}", "other 1", 100ms) is not none { turn += 1 }
+    },
+  )
+
+  check_bills(port, folder, names, io.read(file).utf8_lossy())
+}
+
+fn check_a_stalled_log(port: net.Port) {
+  running = start(port, ["--data", "stalled"], log: :pipe)
+  pipe = Exec.stream(running, :error) else panic("the log isn't a pipe")
+  names = make_counters(port, 3000)
+  try_removing(port, names)
+  if add(connect(port), "q", "other") != "counted" { panic("an increment was refused") }
+  kill(running)
+  check_bills(port, "stalled", names, read_pipe(pipe))
+}
+
+fn main() {
+  port = settings.port("PORT") else panic("PORT isn't set")
+  check_a_stalled_log(port)
+  for turn in 0..20 { check_a_kill(port, "kill-{turn}") }
+}
