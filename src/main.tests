@@ -708,6 +708,51 @@ test "whatever fails, an acknowledged removal stays done, and no increment is bi
   })
 }
 
+// Adds up the totals in the log's `remove` lines. A line that's repeated counts once.
+fn billed_since(since: scenarios.Checkpoint) -> u64 {
+  totals = Set.of(since.log_lines()).filter_map(line => {
+    ["info:", "remove", _, total, ..] = line.words().list()[..] else return none
+    total.trim_prefix("total=").to_u64()
+  })
+
+  totals.sum()
+}
+
+test "whatever fails, each increment is billed once by the log, or is still in its counter" {
+  set_time_limit(120s)
+  with_checkpoints(["--id-window", "24h"], () => {
+    since = checkpoint()
+    expect add_bit(0, "first")
+    _ = simulate(
+      () => tasks.all(
+        () => tasks.each_index(2, client => { _ = add_bit(client + 1, "first") }),
+        () => control("auth {token}\nremove n\nremove n\n"),
+      )
+    )
+
+    restart(:power_loss, ["--id-window", "24h"])
+    for bit in 0..3 { expect add_bit(bit, "again") }
+    expect read_total("kept") == 0b01_0101 - billed_since(since)
+  })
+}
+
+test "the log tells two removals of one name and total apart, even across a restart" {
+  stop = each(Stop.all)
+  with_data(() => {
+    since = checkpoint()
+    for turn in 0..4 {
+      expect send("add r{turn} n 5") == "ok r{turn} counted\n"
+      expect operate("remove n") == "removed n 5\nok\n"
+      if turn % 2 == 1 { restart(stop) }
+    }
+
+    expect billed_since(since) == 20
+
+    // Only a crash makes it repeat a line.
+    expect stop != :sigterm or since.log_lines().count(line => line.contains("remove")) == 4
+  })
+}
+
 // What the last build without removals saved for `add r1 a 5`, `pin a 4` and `add r2 b 3`.
 const earlier_log: List<Text> = [
   "0a323138343231333439362031200a0a313039313834323230392031352084d103a6459d9167e260601b0000",

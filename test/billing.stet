@@ -83,18 +83,63 @@ fn check_a_kill(port: net.Port, folder: Str) {
   check_bills(port, folder, names, io.read(file).utf8_lossy())
 }
 
-fn check_a_stalled_log(port: net.Port) {
-  running = start(port, ["--data", "stalled"], log: :pipe)
-  pipe = Exec.stream(running, :error) else panic("the log isn't a pipe")
-  names = make_counters(port, 3000)
-  try_removing(port, names)
-  if add(connect(port), "q", "other") != "counted" { panic("an increment was refused") }
-  kill(running)
-  check_bills(port, "stalled", names, read_pipe(pipe))
+type Reader = stalled | gone
+
+// What happens while the log's reader takes nothing. `runs` is how many times the server is
+// started.
+data Outage { reader: Reader, runs: Int, has_checkpoint: Bool, is_killed: Bool }
+
+fn check_an_outage(port: net.Port, folder: Str, outage: Outage) {
+  Log.line("{folder} has {outage}")
+  var names = List<Text>(), log = ""
+  for run in 0..outage.runs {
+    running = start(port, ["--data", folder], log: :pipe)
+    pipe = Exec.stream(running, :error) else panic("the log isn't a pipe")
+    if outage.reader is :gone { Net.close(pipe) }
+    if run == 0 { names = make_counters(port, 3000) }
+
+    // Each run has its own names, so that none is `unknown`.
+    try_removing(port, names.chunk(run, names.size / outage.runs))
+
+    // 4 MB of ids set off a checkpoint.
+    count = if outage.has_checkpoint { 4500 } else { 1 }
+    counted = send_many(
+      port,
+      count,
+      (socket, number) => add(socket, "{run}-{number}", "o".repeat(1000)) == "counted",
+    )
+    if counted.size != count { panic("an increment was refused") }
+
+    _ = Exec.signal(running, if outage.is_killed { :kill } else { :term }, group: false)
+    end = tasks.limit_waits(20s, () => exec.wait_for_end(running))
+    if end != if outage.is_killed { :killed(9) } else { :exited(0) } { panic("it didn't stop") }
+    if outage.reader is :stalled { log.add(read_pipe(pipe)) }
+  }
+
+  check_bills(port, folder, names, log)
 }
 
 fn main() {
   port = settings.port("PORT") else panic("PORT isn't set")
-  check_a_stalled_log(port)
+  check_an_outage(port, "stalled", Outage {
+    reader: :stalled,
+    runs: 1,
+    has_checkpoint: false,
+    is_killed: true,
+  })
+
+  for reader in Reader.all {
+    for has_checkpoint in [false, true] {
+      outage = Outage {
+        reader,
+        runs: 1 + Random.below(2),
+        has_checkpoint,
+        is_killed: Random.below(2) == 0,
+      }
+
+      check_an_outage(port, "{reader.name}-{has_checkpoint}", outage)
+    }
+  }
+
   for turn in 0..20 { check_a_kill(port, "kill-{turn}") }
 }
