@@ -1,7 +1,7 @@
 # Notes
 
 ## Open questions about the spec
-- Should a removal forget the counter's request ids too? Nothing of a removed name is meant to be left, but a late resend would then bring the counter back, and be billed twice, against rules 2 and 10. So its ids stay until their windows end. Until then a resend is a `duplicate`, and makes no counter.
+- Does rule 14 cover a log that loses lines which it has taken? A line counts as logged once standard error has accepted it, and the server doesn't sync that. So a power failure can cost a plain file its last lines, as a reader's own crash can a pipe, and the restart doesn't supply those. README.md tells operators so.
 
 ## Rules that must always hold
 1. A total is the sum of every increment acknowledged before it was read, even in the middle of a split or a merge. It may also hold increments whose acknowledgments are still on their way, or were lost. A removal ends the sum: each increment is in the total that the removal gives, or in the name's next counter, and never in both.
@@ -16,7 +16,8 @@
 10. With `--data`, an increment that's sent again within its window is counted once, however many crashes come between.
 11. A start that's refused answers no request, and loses nothing from the folder. The same settings always restart.
 12. Only an operator who has signed in can remove a counter, and a removal changes no other counter.
-13. With `--data`, no crash brings back a counter whose removal was acknowledged.
+13. With `--data`, no crash brings back a counter whose removal was acknowledged or logged.
+14. With `--data`, no crash leaves a counter gone without its last total in the log, once the server has restarted.
 
 ## Other rules that a user would notice
 - Without `--data`, a restart forgets totals, request ids and pins, so the rules above hold within one run. With it, they hold across restarts.
@@ -37,7 +38,8 @@
 - A refused id isn't remembered. So after `full`, another copy of that datagram may be counted, and is then acknowledged.
 - A name that has never been used reads as 0. An `add` or a `pin` makes its counter, which stays until an operator removes it.
 - A removal takes the counter's pin, traffic and cool-down with it, and frees its place under `--max-counters` at once. Its splits and merges stay in the report, and a removal counts as neither.
-- A removal is logged when it's made, before it's saved. So after a crash, the log may have a removal that was never acknowledged, and whose counter is still there.
+- A removed counter's ids stay until their windows end. Until then a resend is a `duplicate`, and makes no counter.
+- The log counts as stalled from when it holds back or drops a `remove` line until it takes that line. One that was dropped is tried again each second. A start doesn't wait for a stalled log.
 - A datagram gets no reply if it's over 2,048 bytes, or doesn't start with `add` or `get` and a valid id.
 - Rates are measured each second, in increments that were counted, whatever their amounts.
 - The report's busiest names are exact, as of the last time that rates were measured, so no line says `approximate`. They go by their figures, and then by name.

@@ -11,7 +11,7 @@ import server/config
 import ./protocol { Increment, Outcome, Reading }
 import ./receipts { Receipt }
 import ./shards { Counter, Shard, ShardCount }
-import ./stripes { Route, Stripe, Stripes, stripe_count }
+import ./stripes { Bill, Route, Stripe, Stripes, stripe_count }
 import ./traffic { Busy, Traffic }
 
 // Counters stay until they're removed, so they stop well short of the memory limit. If they could
@@ -385,19 +385,22 @@ pub fn Counters.unpin(self, name: Str) {
   }
 }
 
-// Returns the counter's last total, or none if the name has no counter. Its ids stay for their
-// windows, or a resend of an increment that's in that total would be counted again.
-pub fn Counters.remove(self, name: Str) -> u64? {
+// Returns a bill for the counter's last total, or none if the name has no counter. Its ids stay for
+// their windows, or a resend of an increment that's in that total would be counted again.
+pub fn Counters.remove(self, name: Str, operator: Str, bill_id: Str) -> Bill? {
   // It's done in full if the name has a counter. Otherwise nothing changes.
   claim last Counters.has(self, _, name) returned exists and exists == (result is not none)
   claim Counters.erase.calls.size == if result is none { 0 } else { 1 }
   claim reroute.calls.size == Counters.erase.calls.size
   claim Stripes.release.calls.size == Counters.erase.calls.size
   claim Stripes.mark_unsaved.calls.size == Counters.erase.calls.size
+  claim Stripes.keep_bill.calls.size == Counters.erase.calls.size
 
-  // The total is all that the counter had just before it went.
-  claim if result is some(total) {
-    last Counters.gather(self, _, name) returned found and total == found.total()
+  // The bill is for all that the counter had just before it went, and is kept for the log.
+  claim if result is some(bill) {
+    last Counters.gather(self, _, name) returned found
+      and bill == Bill { id: bill_id, name, total: found.total(), operator }
+      and Stripes.keep_bill(0, bill) called
   }
 
   claim before Counters.gather(_, _, _) { Counters.erase never called }
@@ -413,19 +416,26 @@ pub fn Counters.remove(self, name: Str) -> u64? {
     Stripes.set_route,
     Stripes.release,
     Stripes.mark_unsaved,
+    Stripes.keep_bill,
   ]
 
   row = @row(name)
   atomic Stripes {
     if not @has(row, name) { return none }
-    total = @gather(row, name).total()
+    bill = Bill { id: bill_id, name, total: @gather(row, name).total(), operator }
     @erase(row, name)
     reroute(name, Route {})
     Stripes.release(0, name)
     Stripes.mark_unsaved(0, name)
-    total
+    Stripes.keep_bill(0, bill)
+    bill
   }
 }
+
+pub fn Counters.unlogged_bills(self) -> List<Bill> { Stripes.bills(0) }
+
+// Call this once the log has the bill.
+pub fn Counters.drop_bill(self, id: Str) { Stripes.drop_bill(0, id) }
 
 // Returns the routes of the counters that are split or pinned.
 pub fn Counters.routes(self) -> Map<Text, Route> { Stripes.routes(0) }

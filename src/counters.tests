@@ -13,6 +13,9 @@ fn Counters.shard_values(self) -> List<u64> {
   @row("views").filter_map(stripe => Stripes.shard(stripe, "views")?.value)
 }
 
+// Removes the counter.
+fn Counters.take_total(self, name: Str) -> u64? { @remove(name, "ann", bill_id: name)?.total }
+
 // Ends an interval, and returns what the rebalancer would be told of it.
 fn Counters.next_traffic(self) -> Map<Text, Int> {
   @end_interval(ends_stretch: false)
@@ -195,8 +198,8 @@ test "a removal leaves nothing of a whole, split or pinned counter, and frees ju
   counters.end_interval(ends_stretch: false)
 
   runtime.simulate_memory_shortage(true)
-  expect counters.remove("views") == 12
-  expect counters.remove("views") is none and counters.remove("unused") is none
+  expect counters.take_total("views") == 12
+  expect counters.take_total("views") is none and counters.take_total("unused") is none
   runtime.simulate_memory_shortage(false)
 
   expect counters.shard_values().is_empty() and counters.routes().is_empty()
@@ -209,10 +212,10 @@ test "a removal leaves nothing of a whole, split or pinned counter, and frees ju
 test "a resend after a removal is a duplicate, and makes no counter" {
   counters = new_counters()
   expect counters.add(views("r1", 5), core: 0) == :counted
-  expect counters.remove("views") == 5
+  expect counters.take_total("views") == 5
   expect counters.add(views("r1", 5), core: 1) == :duplicate
   expect counters.add(views("r1", 6), core: 1) == :refused(:id_reused)
-  expect counters.remove("views") is none
+  expect counters.take_total("views") is none
 }
 
 // There are few ids and names, so that cores often race with the same one. Two halves overflow.
@@ -272,7 +275,7 @@ fn Counters.run(self, step: Step, core: Size) -> Answer {
       return :resized(change.from, change.to)
     }
     :unpin(name) => @unpin(name.name)
-    :remove(name) => return :removed(@remove(name.name))
+    :remove(name) => return :removed(@take_total(name.name))
     :tick => Ticks.tick()
     :sweep => @sweep(Clock.monotonic())
   }
@@ -542,13 +545,33 @@ test "a removed counter is among the changes as that, unless its name has been u
   expect counters.add(views("r1", 5), core: 0) == :counted
   _ = counters.resize("likes", 3, :pin)
   if each(false, true) { _ = counters.take_changes() }
-  expect counters.remove("views") == 5 and counters.remove("likes") == 0
+  expect counters.take_total("views") == 5 and counters.take_total("likes") == 0
   expect counters.add(views("r2", 2), core: 0) == :counted
   changes = counters.take_changes()
   expect changes.counters == [CounterState { name: "views", total: 2 }]
   expect changes.removed == ["likes"]
 
-  expect counters.remove("likes") is none and counters.take_changes() == Snapshot {}
+  expect counters.take_total("likes") is none and counters.take_changes() == Snapshot {}
+}
+
+test "a removal and its bill are taken together, and the bill stays until it's dropped"
+    with Stripes = stripes.new(is_saving: true) {
+  counters = new_counters()
+  expect counters.add(views("r1", 5), core: 0) == :counted
+  taken = simulate(only: [], () => cores.map([true, false], is_operator => {
+    if not is_operator { return List.filled_by(2, _ => counters.take_changes()) }
+    _ = counters.remove("views", "ann", bill_id: "b1")
+    []
+  }))
+
+  bill = Bill { id: "b1", name: "views", total: 5, operator: "ann" }
+  for changes in taken[1] + [counters.take_changes()] {
+    expect changes.unlogged_bills == if changes.removed.is_empty() { none } else { [bill] }
+  }
+
+  expect counters.unlogged_bills() == [bill]
+  counters.drop_bill("b1")
+  expect counters.take_changes() == Snapshot { unlogged_bills: [] }
 }
 
 test "changes that are taken while cores race have totals of just the ids so far"
@@ -606,7 +629,7 @@ test "a part never has a counter as its removal left it" {
   expect counters.add(views("r1", 5), core: 0) == :counted
   _ = simulate(only: [], () => cores.map([true, false], is_operator => {
     if is_operator {
-      expect counters.remove("views") == 5
+      expect counters.take_total("views") == 5
     } else {
       expect counters.each_part(part => part.counters.all(state => state.total == 5))
     }

@@ -14,6 +14,7 @@ import ./counters { CounterState, Counters, Snapshot }
 import ./peak { Peak }
 import ./receipts { Receipt }
 import ./saves { Saves }
+import ./stripes { Bill }
 
 const log_name = "counters"
 
@@ -50,12 +51,14 @@ const max_memory_percent_for_cores_with_ids = 85
 data SavedId { id: Str, name: Str, amount: u64, expires: Duration }
 
 // A counter's state replaces any earlier one. So totals don't depend on ids that have expired.
+// A list of bills replaces any earlier one too.
 data Record is Bytes {
   run_time: Duration,
   memory_limit: Int? = none,
   counters: List<CounterState>,
   removed: List<Text> = [],
   ids: List<SavedId>,
+  unlogged_bills: List<Bill>? = none,
 }
 
 // How things stood at the last record.
@@ -103,12 +106,15 @@ fn Folder.encode(self, take snapshot: Snapshot) -> List<u8> {
     counters: take snapshot.counters,
     removed: take snapshot.removed,
     ids,
+    unlogged_bills: take snapshot.unlogged_bills,
   })
 }
 
-// Restores the counters and their pins, without changing the folder.
+// Restores the counters, their pins and the bills that may not be logged, without changing the
+// folder.
 fn restore_counters(path: Path, counters: Counters) -> LastRun {
   var last = LastRun {}, has_records = false, pinned = Map<Text, CounterState>()
+  var bills = List<Bill>()
   wal.read(path, log_name, encoded => {
     record = bytes.try_decode<Record>(encoded) else return false
     has_records = true
@@ -117,6 +123,7 @@ fn restore_counters(path: Path, counters: Counters) -> LastRun {
       memory_limit: record.memory_limit,
     }
 
+    if record.unlogged_bills is some(latest) { bills = latest }
     for name in record.removed {
       pinned.swap_remove(name)
       counters.restore_removal(name)
@@ -138,6 +145,7 @@ fn restore_counters(path: Path, counters: Counters) -> LastRun {
     refuse("the saved data in {path} is missing")
   }
 
+  for bill in bills { counters.restore_bill(bill) }
   for name, state in pinned {
     counters.restore(state) catch _ {
       // The log would cut a long name short.
@@ -213,7 +221,8 @@ fn Folder.write_checkpoint(self, checkpoint: wal.Checkpoint) -> Bool {
     last Saves.ask returned ticket and saves.wait(ticket) returned true
   }
 
-  checkpoint.put(@encode(Snapshot {}))  // The log is never empty, even with no counters.
+  // This also sees that the log is never empty, even with no counters.
+  checkpoint.put(@encode(Snapshot { unlogged_bills: @counters.unlogged_bills() }))
   is_whole = @counters.each_part(part => {
     if part != Snapshot {} { checkpoint.put(@encode(part)) }
     checkpoint.yield_now()
@@ -281,7 +290,12 @@ pub fn with_data(
   with Wal = edit log {
     tasks.cancel_when(
       () => tasks.cancel_when(
-        () => if get_ready(path) { serve(usable_cores) },
+        () => if get_ready(path) {
+          serve(usable_cores)
+
+          // Otherwise the next start would log the last few bills again.
+          _ = saves.wait(Saves.ask())
+        },
         () => tasks.cancel_when(() => folder.save_changes(), () => folder.shrink_after_floods()),
       ),
       () => wal.run_writer(

@@ -6,6 +6,7 @@ import serving
 import tasks
 import server/config
 import server/listener
+import ./billing { Billing }
 import ./clients
 import ./counters { Counters }
 import ./data_folder
@@ -41,9 +42,14 @@ claim never uses Counters.remove except [operators.handle_connection]
 claim never uses Counters.erase except [Counters.remove, Counters.restore_removal]
 claim never uses Stripes.release except [Counters.remove, Counters.restore_removal]
 
+// A bill is only logged or dropped by the step whose claims say when.
+claim never uses billing.try_log except [billing.settle]
+claim never uses Stripes.drop_bill except [billing.settle]
+
 // What was saved is only put back from the folder.
 claim never uses Counters.restore except [data_folder.restore_counters]
 claim never uses Counters.restore_removal except [data_folder.restore_counters]
+claim never uses Counters.restore_bill except [data_folder.restore_counters]
 claim never uses Stripes.restore_id except [data_folder.Folder.restore_ids]
 
 // Only the rounds of saving take the changes, or say that they're saved.
@@ -97,7 +103,10 @@ fn serve_operators(
     address.host,
     address.port,
     operators.options,
-    port => Console.line("control on {address.line_with_port(port)}"),
+    port => {
+      billing.log_restored(counters)
+      Console.line("control on {address.line_with_port(port)}")
+    },
     connection => operators.handle_connection(edit connection, tokens, counters),
     operators.send_goodbye,
     background: () => rebalancer.run(counters, policy),
@@ -125,7 +134,10 @@ fn serve(options: Options, tokens: config.Tokens, counters: Counters, core_count
     if core < core_count {
       serve_clients(options, core, core_count, counters)
     } else {
-      serve_operators(options.control, tokens, counters, policy)
+      tasks.cancel_when(
+        () => serve_operators(options.control, tokens, counters, policy),
+        () => billing.run(counters),
+      )
     }
   })
 }
@@ -141,6 +153,7 @@ fn run(checkpoint_size: Size) {
   with Stripes = stripes.new(is_saving),
       Journal = journal.new(),
       CoolDowns = rebalancer.new(),
+      Billing = billing.new(),
       Saves = saves.new(is_saving) {
     match options.data {
       some(folder) => data_folder.with_data(

@@ -301,7 +301,9 @@ test "a removal gives the total and is logged, and the name then starts from 0" 
     expect operate("remove views:0107") == "removed views:0107 12\nok\n"
     expect send("get g views:0107") == "total g 0 whole 1\n"
     expect operate("remove views:0107") == "refused unknown\n"
-    expect since.log_lines().filter(line => line.contains("remove"))
+    expect since.log_lines()
+        .filter(line => line.contains("remove"))
+        .map(line => copy line.cut_text(" bill=").0)
       == [`info: remove name="views:0107" total=12 operator="ann"`]
 
     expect send("add r4 views:0107 2") == "ok r4 counted\n"

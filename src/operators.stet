@@ -2,10 +2,11 @@
 // commands keep their order and nobody can aim a long reply at a forged address.
 import logging
 import net
-import system { LogField, LogRecord }
+import uuid
 import server/auth_throttle
 import server/config
 import server/listener
+import ./billing
 import ./counters { Counters }
 import ./journal { Journal }
 import ./protocol
@@ -70,16 +71,28 @@ pub fn handle_connection(
 
     // A bad line closes the connection, since the peer may be speaking some other protocol.
     command = parse_command(line) else return connection.send("refused malformed\n")
-    connection.send(run_and_save(command, operator, counters))
+    if command is :remove(name) {
+      connection.send(remove_and_log(name, operator, counters))
 
-    // A removal's total can't be asked for again, so it isn't held back for later commands.
-    if command is :remove(_) { connection.flush() }
+      // A removal's total can't be asked for again, so it isn't held back for later commands.
+      connection.flush()
+    } else {
+      connection.send(run_and_save(command, operator, counters))
+    }
   }
+}
+
+// Returns the reply once the removal is saved and its bill is in the log.
+fn remove_and_log(name: Str, operator: Str, counters: Counters) -> Text {
+  if not billing.wait_for_room() { return "refused try_later\n" }
+  reply = run_and_save(:remove(name), operator, counters)
+  if not billing.wait_until_logged() { fail listener.EndReason.aborted }
+  reply
 }
 
 // Returns the reply once the changes behind it are saved.
 fn run_and_save(command: Command, operator: Str, counters: Counters) -> Text {
-  claim before Saves.ask() { run_command returned _ }
+  claim after run_command(_, _, _) returned _ { Saves.ask called }
   claim if succeeds {
     last Saves.ask returned ticket and saves.wait(ticket) returned true
   }
@@ -94,9 +107,11 @@ fn run_command(command: Command, operator: Str, counters: Counters) -> Text {
   claim before Counters.remove(_, name) { command is :remove(named) and name == named }
   claim if command is :remove(name) {
     Counters.remove.calls.size == 1
-      and last Counters.remove(_, name) returned last_total
-      and result == removal_reply(name, last_total)
+      and last Counters.remove(_, name, operator) returned removed
+      and result == removal_reply(name, removed?.total)
   }
+
+  claim after Counters.remove(_, _) returned some(bill) { billing.submit(bill) called }
 
   match command {
     :pin(name, count) => {
@@ -109,13 +124,13 @@ fn run_command(command: Command, operator: Str, counters: Counters) -> Text {
       logging.info("unpin", [("name", "{name}"), ("operator", "{operator}")])
     }
     :remove(name) => {
-      last_total = counters.remove(name)
-      if last_total is some(total) {
+      removed = counters.remove(name, operator, bill_id: "{uuid.v4(Random.bytes(16))}")
+      if removed is some(bill) {
         CoolDowns.forget(name)
-        log_removal(name, total, operator)
+        billing.submit(bill)
       }
 
-      return removal_reply(name, last_total)
+      return removal_reply(name, removed?.total)
     }
     :report => return report(counters)
   }
@@ -126,18 +141,6 @@ fn run_command(command: Command, operator: Str, counters: Counters) -> Text {
 fn removal_reply(name: Str, last_total: u64?) -> Text {
   total = last_total else return "refused unknown\n"
   "removed {name} {total}\nok\n"
-}
-
-// This may be the only record of a total that's to be billed, and `logging.info` would cut a long
-// name short.
-fn log_removal(name: Str, total: u64, operator: Str) {
-  digits: LogLine = "{total}"
-  fields = [
-    LogField.text("name", name),
-    LogField.line("total", digits),
-    LogField.text("operator", operator),
-  ]
-  Log.record(LogRecord.new("remove", :info, fields, max_text_bytes: max_line_size))
 }
 
 // The history, and then each counter that's split or pinned now.

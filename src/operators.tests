@@ -1,9 +1,14 @@
 import sim
 import tasks
+import ./billing { Billing }
 import ./policy { Policy }
 import ./protocol { Increment }
 
-with Stripes = stripes.new(), Journal = journal.new(), CoolDowns = rebalancer.new()
+with Stripes = stripes.new(),
+  Journal = journal.new(),
+  CoolDowns = rebalancer.new(),
+  Billing = billing.new(),
+  Saves = saves.new()
 
 // The scenario starts half way between two of the rebalancer's looks. Three increments in a second
 // split a counter.

@@ -79,11 +79,17 @@ pub fn unpin_never_panics(counters: Counters, take state: List<Stripe>, name: St
 }
 
 // That the count of counters includes this one is checked at run time.
-pub fn remove_never_panics(counters: Counters, take state: List<Stripe>, name: Str) {
+pub fn remove_never_panics(
+  counters: Counters,
+  take state: List<Stripe>,
+  name: Str,
+  operator: Str,
+  bill_id: Str,
+) {
   proved require state.size == stripe_count
   claim never panics except [Counters.assemble, Stripe.release]
 
-  with Stripes = state { _ = counters.remove(name) }
+  with Stripes = state { _ = counters.remove(name, operator, bill_id) }
 }
 
 pub fn sweep_never_panics(counters: Counters, take state: List<Stripe>, now: MonotonicTime) {

@@ -9,6 +9,7 @@ pub data Snapshot {
   counters: List<CounterState> = [],
   removed: List<Text> = [],
   ids: List<(Text, Receipt)> = [],
+  unlogged_bills: List<Bill>? = none,  // all of them, or none if they haven't changed
 }
 
 // Returns none if the name has no counter. The caller has to hold the row.
@@ -33,18 +34,20 @@ fn Counters.state_of(self, row: [StripeIndex], name: Str) -> CounterState? {
 //
 // It's one block, so that the totals hold just the increments whose ids have been taken. If a total
 // were saved without one of those ids, or an id without its total, a crash and a resend would count
-// that increment twice or never.
+// that increment twice or never. For the same reason, a removal is taken with its bill.
 pub fn Counters.take_changes(self) -> Snapshot {
   atomic Stripes {
-    var ids = List<(Text, Receipt)>(), names = Set<Text>()
+    var ids = List<(Text, Receipt)>(), names = Set<Text>(), has_bills = false
     for stripe in 0..stripe_count {
       unsaved = Stripes.take_unsaved(stripe)
+      if unsaved.has_bills { has_bills = true }
       names.extend(unsaved.names)
       for (_, receipt) in unsaved.ids { names.add(receipt.name) }
       ids.append(take unsaved.ids)
     }
 
     var changes = Snapshot { ids }
+    if has_bills { changes.unlogged_bills = @unlogged_bills() }
     for name in names {
       match @state_of(@row(name), name) {
         some(state) => changes.counters.push(state)
@@ -148,6 +151,8 @@ pub fn Counters.restore_removal(self, name: Str) {
     Stripes.free_spare_room(row[0])
   }
 }
+
+pub fn Counters.restore_bill(self, bill: Bill) { Stripes.keep_bill(0, bill) }
 
 // Call `sort_restored_ids` after the last.
 pub fn Counters.restore_id(self, id: Str, receipt: Receipt) {

@@ -26,6 +26,9 @@ Unlocked is Stripes {
     has_spare_slot,
     mark_unsaved,
     take_unsaved,
+    keep_bill,
+    drop_bill,
+    bills,
     restore_id,
     sort_restored,
     id_count,

@@ -35,6 +35,9 @@ pub locked port Stripes = Stripe {
   has_spare_slot,
   mark_unsaved,
   take_unsaved,
+  keep_bill,
+  drop_bill,
+  bills,
   restore_id,
   sort_restored,
   id_count,
@@ -51,9 +54,16 @@ type ExtraShards = Int where 0 <= it < shards.max_shards
 // table of the names in use would grow into the room that's left for request ids.
 type Slot { shard: Shard, traffic: Traffic = Traffic {} }
 
-// What has changed since the last save: the ids that were counted, and the names that were pinned,
-// unpinned or removed.
-pub data Unsaved { ids: List<(Text, Receipt)> = [], names: List<Text> = [] }
+// What the log says of a removal. No two removals have the same `id`.
+pub data Bill { id: Text, name: Text, total: u64, operator: Text }
+
+// What has changed since the last save: the ids that were counted, the names that were pinned,
+// unpinned or removed, and whether a bill has come or gone.
+pub data Unsaved {
+  ids: List<(Text, Receipt)> = [],
+  names: List<Text> = [],
+  has_bills: Bool = false,
+}
 
 pub type Stripe {
   shards: Map<Text, Slot> = Map(),
@@ -69,13 +79,22 @@ pub type Stripe {
   // These are for all the counters. Only the first stripe's are used.
   counter_count: Size = 0,
   vacancies: Vacancies = Vacancies.new(),
+  unlogged_bills: Map<Text, Bill> = Map(),
 
   is_saving: Bool,
   unsaved: Unsaved = Unsaved {},
 }
   claim every method except [set_shard, try_add, end_interval] { @shards == old @shards }
-  claim every method except [remember, set_route, mark_unsaved, take_unsaved] {
-    @unsaved == old @unsaved
+  claim every method except [
+    remember,
+    set_route,
+    mark_unsaved,
+    take_unsaved,
+    keep_bill,
+    drop_bill,
+  ] { @unsaved == old @unsaved }
+  claim every method except [keep_bill, drop_bill] {
+    identical(@unlogged_bills, old @unlogged_bills)
   }
   claim every method except [set_route] { @routes == old @routes }
   claim every method except [
@@ -223,6 +242,28 @@ fn Stripe.take_unsaved(edit self, _stripe: Int) -> Unsaved {
 
   replace(edit @unsaved, Unsaved {})
 }
+
+fn Stripe.keep_bill(edit self, _stripe: Int, bill: Bill) {
+  claim @unsaved == Unsaved { ..old @unsaved, has_bills: @is_saving }
+  claim every id: Text {
+    @unlogged_bills.get(id) == if id == bill.id { bill } else { (old @unlogged_bills).get(id) }
+  }
+
+  @unlogged_bills[bill.id] = bill
+  @unsaved.has_bills = @is_saving
+}
+
+fn Stripe.drop_bill(edit self, _stripe: Int, id: Str) {
+  claim @unsaved == Unsaved { ..old @unsaved, has_bills: @is_saving }
+  claim every other: Text {
+    other == id or @unlogged_bills.get(other) == (old @unlogged_bills).get(other)
+  }
+
+  @unlogged_bills.swap_remove(id)
+  @unsaved.has_bills = @is_saving
+}
+
+fn Stripe.bills(self, _stripe: Int) -> List<Bill> { @unlogged_bills.values() }
 
 fn Stripe.restore_id(edit self, _stripe: Int, id: Str, receipt: Receipt) {
   claim @receipts.by_id.get(id) == ((old @receipts).by_id.get(id) else receipt)

@@ -93,9 +93,10 @@ fn check_an_outage(port: net.Port, folder: Str, outage: Outage) {
   Log.line("{folder} has {outage}")
   var names = List<Text>(), log = ""
   for run in 0..outage.runs {
-    running = start(port, ["--data", folder], log: :pipe)
-    pipe = Exec.stream(running, :error) else panic("the log isn't a pipe")
+    :ok(pipe, server_end) = Exec.pipe() else panic("no pipe")
     if outage.reader is :gone { Net.close(pipe) }
+    running = start(port, ["--data", folder], log: :conn(server_end.id()))
+    Net.close(server_end)
     if run == 0 { names = make_counters(port, 3000) }
 
     // Each run has its own names, so that none is `unknown`.
