@@ -1,5 +1,6 @@
 // These tests run the real main on a simulated network and clock.
 import codec
+import net
 import tasks
 import server/scenarios {
   checkpoint, close, connect_to, count_files_containing, kill, move_clock, power_loss,
@@ -805,6 +806,28 @@ test "a folder that can't be made is refused" {
   scenarios.run(main, autostart: false, settings: saving(), files: [("kept", "a file")], () => {
     refused = refused_start()
     expect refused.exit_code == 1 and refused.stderr.contains("kept")
+  })
+}
+
+test "a start that can't have either port, for any reason, takes nothing from the other" {
+  reason = each(net.ListenError.all)
+  has_udp = each(true, false)
+  data_option = each("", "--data kept")
+  scenarios.run(main, autostart: false, settings: ["OPERATORS=ann:{token}"], () => {
+    if has_udp {
+      Net.listen.answer_next(:failed(reason))
+    } else {
+      Udp.listen.answer_next(:failed(reason))
+    }
+
+    refused = simulate(
+      only: [],
+      () => run_command("--listen 127.0.0.1:8090 --control 127.0.0.1:9000 {data_option}"),
+    )
+    expect refused.exit_code == 1
+    expect refused.stderr.contains(if has_udp { "9000" } else { "8090" })
+    expect Udp.receive never called and Net.accept never called
+    expect refused.stdout == ""
   })
 }
 
