@@ -14,7 +14,7 @@
 8. The report never overstates a name's traffic, and never passes off an estimate as exact.
 9. With `--data`, a crash at any moment never takes back an increment, a pin or an unpin that was acknowledged, and no total that was read goes down, unless an operator removed its counter.
 10. With `--data`, an increment that's sent again within its window is counted once, however many crashes come between.
-11. A start that's refused answers no request, and loses nothing from the folder. The same settings always restart.
+11. A start that's refused answers no request and no command, and loses nothing from the folder. The same settings always restart.
 12. Only an operator who has signed in can remove a counter, and a removal changes no other counter.
 13. With `--data`, no crash brings back a counter whose removal was acknowledged or logged.
 14. With `--data`, no crash leaves a counter gone without its last total in the log, once the server has restarted.

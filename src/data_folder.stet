@@ -14,6 +14,7 @@ import ./counters { CounterState, Counters, Snapshot }
 import ./peak { Peak }
 import ./receipts { Receipt }
 import ./saves { Saves }
+import ./startup { refuse }
 import ./stripes { Bill }
 
 const log_name = "counters"
@@ -67,11 +68,6 @@ data LastRun { run_time: Duration = 0s, memory_limit: Int? = none }
 // What fitted a limit once is never refused under it, though it may not take quite the same room.
 fn LastRun.had_more_memory(self) -> Bool {
   runtime.read(:memory_limit) is some(limit) and limit < (@memory_limit else Int.max_value())
-}
-
-fn refuse(reason: LogLine) -> never {
-  Log.line("can't start: {reason}")
-  tasks.quit(1)
 }
 
 fn refuse_if_memory_is_past(percent: Int, more_pages: Int = 0) {

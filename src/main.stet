@@ -16,6 +16,7 @@ import ./policy { Policy, SplitRate }
 import ./rebalancer { CoolDowns }
 import ./saves { Saves }
 import ./shards { ShardCount }
+import ./startup { Startup }
 import ./stripes { Stripes }
 
 // Shards are only changed by the steps that storage_proofs.stet covers.
@@ -59,6 +60,10 @@ claim never uses Saves.finish except [data_folder.Folder.save_changes]
 // Traffic only ages on the thread that resizes, so a merge never finds some shards a step behind.
 claim never uses Stripes.end_interval except [rebalancer.run]
 
+// Requests are only read once the operators' thread has said that both ports are open.
+claim never uses Udp.receive except [serve_clients]
+claim never uses Startup.finish except [serve_operators]
+
 type Span = Duration where it > 0s
 
 // Counts increments that arrive over UDP. Set OPERATORS to NAME:TOKEN pairs, with commas between.
@@ -75,43 +80,59 @@ data Options is cli.Cli {
 
 // Every core listens at the same port, and the system divides the senders among them.
 fn serve_clients(options: Options, core: Size, core_count: Int, counters: Counters) {
-  address = options.listen
+  claim before Udp.receive(_, _, _) { startup.wait_until_finished returned true }
+
   _serving = serving.begin()
-  socket = net.listen_udp(address.host, address.port)
-  if core == 0 {
-    port = net.LocalPort.of_socket(socket) else panic("an open UDP socket has a port")
-    Console.line("counting on {address.line_with_port(port)}")
+  socket = net.listen_udp(options.listen.host, options.listen.port) catch e {
+    // Left to itself, a lack of descriptors would have an exit code of its own.
+    if e.cause is :setting { fail e }
+    startup.refuse("{e}")
   }
 
+  Startup.add_socket(net.LocalPort.of_socket(socket) else panic("an open UDP socket has a port"))
   tasks.cancel_when(
-    () => if options.data is none {
-      clients.serve(socket, counters, core)
-    } else {
-      clients.serve_saving(socket, counters, core, core_count)
+    () => {
+      if not startup.wait_until_finished() { return }
+      if options.data is none {
+        clients.serve(socket, counters, core)
+      } else {
+        clients.serve_saving(socket, counters, core, core_count)
+      }
     },
     () => { _ = Signal.wait_for_term() },
   )
 }
 
 fn serve_operators(
-  address: net.Address,
+  options: Options,
   tokens: config.Tokens,
   counters: Counters,
   policy: Policy,
+  core_count: Int,
 ) {
-  has_listened = listener.serve(
-    address.host,
-    address.port,
+  // Nobody is served until both ports are open.
+  claim before Startup.finish() {
+    startup.wait_for_sockets(core_count) returned some(_) and net.listen returned _
+  }
+
+  claim before listener.serve_on(_, _) { Startup.finish called }
+
+  client_port = startup.wait_for_sockets(core_count) else return
+  _serving = serving.begin()
+  socket = net.listen(options.control.host, options.control.port) catch e { startup.refuse("{e}") }
+  port = net.LocalPort.of_conn(socket) else panic("an open TCP socket has a port")
+  billing.log_restored(counters)
+  Startup.finish()
+  Console.line("counting on {options.listen.line_with_port(client_port)}")
+  Console.line("control on {options.control.line_with_port(port)}")
+  listener.serve_on(
+    socket,
     operators.options,
-    port => {
-      billing.log_restored(counters)
-      Console.line("control on {address.line_with_port(port)}")
-    },
+    () => Net.accept(socket),
     connection => operators.handle_connection(edit connection, tokens, counters),
     operators.send_goodbye,
     background: () => rebalancer.run(counters, policy),
   )
-  if not has_listened { tasks.quit(1) }
 }
 
 fn serve(options: Options, tokens: config.Tokens, counters: Counters, core_count: Int) {
@@ -135,7 +156,7 @@ fn serve(options: Options, tokens: config.Tokens, counters: Counters, core_count
       serve_clients(options, core, core_count, counters)
     } else {
       tasks.cancel_when(
-        () => serve_operators(options.control, tokens, counters, policy),
+        () => serve_operators(options, tokens, counters, policy, core_count),
         () => billing.run(counters),
       )
     }
@@ -154,6 +175,7 @@ fn run(checkpoint_size: Size) {
       Journal = journal.new(),
       CoolDowns = rebalancer.new(),
       Billing = billing.new(),
+      Startup = startup.new(),
       Saves = saves.new(is_saving) {
     match options.data {
       some(folder) => data_folder.with_data(

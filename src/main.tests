@@ -814,6 +814,9 @@ test "a start that can't have either port, for any reason, takes nothing from th
   has_udp = each(true, false)
   data_option = each("", "--data kept")
   scenarios.run(main, autostart: false, settings: ["OPERATORS=ann:{token}"], () => {
+    // The scene has listeners of its own.
+    wait(10ms)
+    accepts = Net.accept.calls.size
     if has_udp {
       Net.listen.answer_next(:failed(reason))
     } else {
@@ -824,9 +827,12 @@ test "a start that can't have either port, for any reason, takes nothing from th
       only: [],
       () => run_command("--listen 127.0.0.1:8090 --control 127.0.0.1:9000 {data_option}"),
     )
-    expect refused.exit_code == 1
+
+    // A --listen that's no address is a bad option.
+    expect refused.exit_code
+      == if not has_udp and reason is :not_an_address | :bad_path { 2 } else { 1 }
     expect refused.stderr.contains(if has_udp { "9000" } else { "8090" })
-    expect Udp.receive never called and Net.accept never called
+    expect Udp.receive never called and Net.accept.calls.size == accepts
     expect refused.stdout == ""
   })
 }
