@@ -5,6 +5,9 @@ import settings
 import ./full_restart { add, send_many }
 import ./server { Machine, ask, connect, operate, start, stop }
 
+const memory_limits: List<Setting> = ["16MB", "18MB", "24MB", "32MB", "50MB"]
+const other_core_counts: List<Setting> = ["2", "5", "9", "13", "17", "21", "30", "41", "52", "63"]
+
 fn check_first_requests(port: net.Port) {
   socket = connect(port)
   if add(socket, "1", "a") != "counted" { panic("the first increment was refused") }
@@ -19,17 +22,40 @@ fn check_first_requests(port: net.Port) {
   if ask(socket, "get", "h", "a")[2] != "501" { panic("a client wasn't counted") }
 }
 
-fn options_for(machine: Machine, is_saving: Bool) -> List<Text> {
-  if is_saving { ["--data", "{machine.memory}-{machine.cores}"] } else { [] }
+fn options_for(is_saving: Bool) -> List<Text> {
+  if is_saving { ["--data", "data-{Random.below(1 << 60)}"] } else { [] }
 }
 
 fn check_too_many_cores(port: net.Port, machine: Machine, is_saving: Bool) {
-  running = start(port, options_for(machine, is_saving), machine, log: :file("log", :truncate))
+  running = start(port, options_for(is_saving), machine, log: :file("log", :truncate))
   check_first_requests(port)
   stop(running)
   if not io.read("log").contains("of {machine.cores} cores") {
     panic("the log doesn't say how many cores it uses")
   }
+}
+
+// Returns how many names a new server takes from many clients, while all their ids are remembered.
+fn capacity(port: net.Port, machine: Machine, is_saving: Bool) -> Int {
+  running = start(port, options_for(is_saving), machine)
+  check_first_requests(port)
+  made = send_many(
+    port,
+    1_000_000,
+    client_count: 128,
+    (socket, number) => add(socket, "new-{number}", number.zero_pad(200)) == "counted",
+  )
+  if add(connect(port), "last", "a") != "counted" { panic("the names took the increments' room") }
+  stop(running)
+  made.size
+}
+
+// However many cores there are, they leave a fair part of the room that one would.
+fn check_room(port: net.Port, machine: Machine, is_saving: Bool) {
+  on_one = capacity(port, Machine { ..machine, cores: "1" }, is_saving)
+  on_many = capacity(port, machine, is_saving)
+  Log.line("{machine.memory} holds {on_one} names on one core, and {on_many} on {machine.cores}")
+  if on_one < 1000 or 4 * on_many < on_one { panic("that's too few") }
 }
 
 fn main() {
@@ -41,4 +67,11 @@ fn main() {
 
   check_too_many_cores(port, Machine { memory: "24MB", cores: "64" }, is_saving: true)
   check_too_many_cores(port, Machine { memory: "16MB", cores: "64" }, is_saving: false)
+  for is_saving in [false, true] {
+    for memory in memory_limits {
+      for cores in [other_core_counts[Random.below(other_core_counts.size)], "256"] {
+        check_room(port, Machine { memory, cores }, is_saving)
+      }
+    }
+  }
 }
