@@ -28,7 +28,7 @@
 - With `--data`, 4 MB for saving counts as in use when a name, a split or a pin asks for room.
 - Data fits a lower memory limit if the counters, the pins and those 4 MB take at most 60% of it, and the counters, pins and ids at most 75%.
 - Removed counters stay in the folder until the log is rewritten, and a restart under a lower limit needs room for them meanwhile. A rewrite begins within a second, once they took 1 MB and an eighth of the memory in use.
-- A start with `--data` uses fewer cores, and logs that, if all of them would take the room for increments.
+- A start uses fewer cores, and logs that, if at 200 KB each they would take over half of an empty server's room for names, or if beside its saved data they would take the room for increments.
 - With `--data`, the server exits with 1 at the first write that fails, or once a save has taken 30 seconds.
 - Damage to the last write before a crash, or a log that has lost its end since one, can't be told from the crash, so the restart goes on without it.
 - The limit on a total is unsigned, 18,446,744,073,709,551,615, and no amount is negative.

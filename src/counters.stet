@@ -16,7 +16,7 @@ import ./traffic { Busy, Traffic }
 
 // Counters stay until they're removed, so they stop well short of the memory limit. If they could
 // fill it, there would be no room for request ids, and every increment would be refused.
-const max_memory_percent_for_new_names = 50
+pub const max_memory_percent_for_new_names = 50
 
 // A pin may last for good too, and a split is no use if it leaves no room for increments, which are
 // refused at 70%.

@@ -10,6 +10,7 @@ import runtime
 import serving
 import tasks
 import server/wal { Wal }
+import ./core_budget
 import ./counters { CounterState, Counters, Snapshot }
 import ./peak { Peak }
 import ./receipts { Receipt }
@@ -43,9 +44,7 @@ const max_memory_percent_with_ids = 75
 // The log's buffers take over 3 MB during a checkpoint. This is in pages of 4 KB.
 pub const reserved_pages = 1000
 
-// A busy core takes up to 200 KB, so more of them than the data was saved with might not leave that
-// room.
-const pages_per_core = 50
+// More cores than the data was saved with might not leave that room.
 const max_memory_percent_for_cores = 62
 const max_memory_percent_for_cores_with_ids = 85
 
@@ -74,15 +73,6 @@ fn refuse_if_memory_is_past(percent: Int, more_pages: Int = 0) {
   if serving.lasts_past(percent, more_pages) {
     refuse("the saved data doesn't fit the memory limit")
   }
-}
-
-fn cores_that_fit(wanted: Int, percent: Int) -> Int {
-  var count = wanted
-  while count > 1 and serving.lasts_past(percent, reserved_pages + count * pages_per_core) {
-    count -= 1
-  }
-
-  count
 }
 
 // `origin` is when the run time would have been 0, had the server never stopped.
@@ -274,14 +264,13 @@ pub fn with_data(
 
   // Left to itself, damage would have an exit code of its own.
   last = restore_counters(path, counters) catch e { refuse("{path}: {e}") }
-  beside_counters = cores_that_fit(core_count, max_memory_percent_for_cores)
+  beside_counters =
+    core_budget.staying_under(max_memory_percent_for_cores, core_count, reserved_pages)
   folder = Folder { counters, origin: Clock.monotonic() - last.run_time }
   var log = folder.restore_ids(path, last) catch e { refuse("{path}: {e}") }
-  usable_cores = cores_that_fit(beside_counters, max_memory_percent_for_cores_with_ids)
-  if usable_cores < core_count {
-    Log.line("there's only memory for {usable_cores} of {core_count} cores")
-  }
-
+  usable_cores = core_budget.staying_under(
+    max_memory_percent_for_cores_with_ids, beside_counters, reserved_pages,
+  )
   log.set_checkpoint_size(checkpoint_size)
   with Wal = edit log {
     tasks.cancel_when(

@@ -8,6 +8,7 @@ import server/config
 import server/listener
 import ./billing { Billing }
 import ./clients
+import ./core_budget
 import ./counters { Counters }
 import ./data_folder
 import ./journal { Journal }
@@ -78,6 +79,10 @@ data Options is cli.Cli {
   data: cli.File?,                 // the folder that keeps totals, ids and pins through a restart
 }
 
+fn Options.wanted_cores(self) -> Int {
+  config.core_count(@listen.port, at_most: stripes.stripe_count)
+}
+
 // Every core listens at the same port, and the system divides the senders among them.
 fn serve_clients(options: Options, core: Size, core_count: Int, counters: Counters) {
   claim before Udp.receive(_, _, _) { startup.wait_until_finished returned true }
@@ -136,6 +141,11 @@ fn serve_operators(
 }
 
 fn serve(options: Options, tokens: config.Tokens, counters: Counters, core_count: Int) {
+  wanted_cores = options.wanted_cores()
+  if core_count < wanted_cores {
+    Log.line("there's only memory for {core_count} of {wanted_cores} cores")
+  }
+
   policy = Policy {
     ceiling: options.max_shards,
     split_rate: options.split_rate,
@@ -170,7 +180,7 @@ fn run(checkpoint_size: Size) {
   reserved_pages = if is_saving { data_folder.reserved_pages } else { 0 }
   counters =
     Counters.new(options.max_shards, options.id_window, options.max_counters, reserved_pages)
-  core_count = config.core_count(options.listen.port, at_most: stripes.stripe_count)
+  core_count = core_budget.leaving_room_for_names(options.wanted_cores(), reserved_pages)
   with Stripes = stripes.new(is_saving),
       Journal = journal.new(),
       CoolDowns = rebalancer.new(),
