@@ -36,7 +36,7 @@ pub fn remove_all(port: net.Port, names: [Text], total: Int?) {
   }
 }
 
-fn name_of(prefix: Str, number: Int, size: Int) -> Text {
+pub fn name_of(prefix: Str, number: Int, size: Int) -> Text {
   prefix + number.zero_pad(size - prefix.size)
 }
 
@@ -60,6 +60,17 @@ fn fill(port: net.Port, prefix: Str, name_size: Int, rate: Int) -> List<Text> {
       made
     })
     .flatten()
+}
+
+// Fills the server again each time that the ids have expired, until it takes hardly any more.
+pub fn fill_up(port: net.Port, name_size: Int, window: Duration) -> List<Text> {
+  var names = List<Text>()
+  loop {
+    made = fill(port, "a{names.size}-", name_size, rate: 8000)
+    names.extend(made)
+    _ = tasks.sleep(window + 2s)
+    if made.size < 50 { return names }
+  }
 }
 
 // Returns the names that were accepted, each with a total of 1.
