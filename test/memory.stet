@@ -63,6 +63,38 @@ fn check_recovery(flood: Flood, shard_count: Int) {
   panic("{flood} of {names.size} names, in {shard_count} shards, kept {kept} of {taken} bytes")
 }
 
+// A flood makes a counter every `spacing` increments, and then falls to `percent_left` of its rate.
+// What's in use is then about what the counters and the ids within their window need.
+fn check_expiry(id_size: Int, name_size: Int, spacing: Int, percent_left: Int) {
+  counters = Counters.new(ceiling: 8, id_window: 1m, max_counters: 1_000_000)
+  id_cost = id_size + name_size + 200
+  id_count = 30_000_000 / id_cost
+  before = memory()
+  for number in 0..id_count {
+    count(counters, number.zero_pad(id_size), (number / spacing).zero_pad(name_size))
+  }
+
+  ids_left = id_count * percent_left / 100
+  for window in 1..=3 {
+    ended = Clock.monotonic()
+    for number in 0..ids_left {
+      count(counters, (window * id_count + number).zero_pad(id_size), 0.zero_pad(name_size))
+    }
+
+    counters.sweep(ended + 1m)
+  }
+
+  needed = id_count / spacing * (name_size + 200) + ids_left * id_cost
+  for _ in 0..20 {
+    if memory() - before <= needed * 5 / 4 + 2_000_000 { return }
+  }
+
+  Log.line(
+    "ids of {id_size} bytes made a name of {name_size} every {spacing}, and {percent_left}% went on"
+  )
+  panic("{memory() - before} bytes are in use, where {needed} would do")
+}
+
 // A second passes as a minute, so that each of the rebalancer's looks moves the report's period on.
 type FastClock { start: MonotonicTime }
 
@@ -113,6 +145,19 @@ fn check_use_takes_no_room(name_size: Int, shard_count: Int) {
 }
 
 fn main() {
+  for name_size in [8 + Random.below(120), 1024 - Random.below(896)] {
+    for percent_left in [0, 1, 2 + Random.below(48)] {
+      with Stripes = stripes.new() {
+        check_expiry(
+          id_size: 8 + Random.below(121),
+          name_size,
+          spacing: 20 + Random.below(80),
+          percent_left,
+        )
+      }
+    }
+  }
+
   for name_size in [6 + Random.below(60), 1024 - Random.below(958)] {
     for shard_count in [1, 2 + Random.below(63)] {
       with Stripes = stripes.new() { check_use_takes_no_room(name_size, shard_count) }
