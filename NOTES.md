@@ -18,6 +18,7 @@
 12. Only an operator who has signed in can remove a counter, and a removal changes no other counter.
 13. With `--data`, no crash brings back a counter whose removal was acknowledged or logged.
 14. With `--data`, no crash leaves a counter gone without its last total in the log, once the server has restarted.
+15. Ids that have expired never keep a new name out.
 
 ## Other rules that a user would notice
 - Without `--data`, a restart forgets totals, request ids and pins, so the rules above hold within one run. With it, they hold across restarts.
@@ -28,7 +29,7 @@
 - With `--data`, 4 MB for saving counts as in use when a name, a split or a pin asks for room.
 - Data fits a lower memory limit if the counters, the pins and those 4 MB take at most 60% of it, and the counters, pins and ids at most 75%.
 - Removed counters stay in the folder until the log is rewritten, and a restart under a lower limit needs room for them meanwhile. A rewrite begins within a second, once they took 1 MB and an eighth of the memory in use.
-- A start uses fewer cores, and logs that, if at 200 KB each they would take over half of an empty server's room for names, or if beside its saved data they would take the room for increments.
+- A start uses fewer cores, and logs that, if at 200 KB each they would take over a third of an empty server's room for names, or if beside its saved data they would take the room for increments.
 - With `--data`, the server exits with 1 at the first write that fails, or once a save has taken 30 seconds.
 - Damage to the last write before a crash, or a log that has lost its end since one, can't be told from the crash, so the restart goes on without it.
 - The limit on a total is unsigned, 18,446,744,073,709,551,615, and no amount is negative.
@@ -47,6 +48,7 @@
 - New names are refused once half of the memory limit is in use, and new increments at 70%. Resends, reads, merges, unpins and removals still work.
 - Past that half, new names may still take the room of removed ones: as many names, with as many bytes in all. That stops at 60% of the memory, or at 55% for a name whose table might double, so some names may be refused while others fit.
 - A split is refused if it might take memory past 60%, allowing for tables that double. So is a pin that adds shards, or that pins a whole counter which wasn't pinned.
-- The room that a flood of ids, splits or pins took, or that removed counters had, is given back for any use once three quarters of them are gone.
+- The room of ids that have expired is free for any use within about two seconds. While other ids remain, their tables only shrink once a quarter of the entries are gone.
+- The room that a flood of splits or pins took, or that removed counters had, is given back for any use once three quarters of them are gone.
 - Each core logs up to 100 overflows at once, and then 10 a second. Its next such line says how many it left out.
 - A wrong token, a malformed command or a minute's silence closes an operator's connection.

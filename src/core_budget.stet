@@ -6,11 +6,11 @@ import ./counters { max_memory_percent_for_new_names }
 // A busy core takes up to 200 KB. This is in pages of 4 KB.
 const pages_per_core = 50
 
-// The cores' memory comes out of the room for new names, so they get half of that at most.
+// The cores' memory comes out of the room for new names, so they get a third of that at most.
 pub fn leaving_room_for_names(wanted: Int, reserved_pages: Int) -> Int {
   limit = runtime.read(:memory_limit) else return wanted
   room = limit / 4096 * max_memory_percent_for_new_names / 100 - reserved_pages
-  min(wanted, max(room / 2 / pages_per_core, 1))
+  min(wanted, max(room / 3 / pages_per_core, 1))
 }
 
 // Keeps the cores, the reserved pages and all that's in use now within that percent of the memory.

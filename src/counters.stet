@@ -9,7 +9,7 @@ import cores
 import serving
 import server/config
 import ./protocol { Increment, Outcome, Reading }
-import ./receipts { Receipt }
+import ./receipt_queue { Receipt }
 import ./shards { Counter, Shard, ShardCount }
 import ./stripes { Bill, Route, Stripe, Stripes, stripe_count }
 import ./traffic { Busy, Traffic }

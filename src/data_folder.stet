@@ -13,7 +13,7 @@ import server/wal { Wal }
 import ./core_budget
 import ./counters { CounterState, Counters, Snapshot }
 import ./peak { Peak }
-import ./receipts { Receipt }
+import ./receipt_queue { Receipt }
 import ./saves { Saves }
 import ./startup { refuse }
 import ./stripes { Bill }

@@ -8,7 +8,7 @@
 // `stet prove` may say that `Counters.assemble` needn't be listed. Without it the claims are false.
 part of counters
 
-// All of `add` is too much for one proof. The next two cover what this one leaves out.
+// All of `add` is too much for one proof. The next three cover what this one leaves out.
 pub fn add_never_panics(
   counters: Counters,
   take state: List<Stripe>,
@@ -46,7 +46,26 @@ pub fn add_to_counter_never_panics(
   increment: Increment,
 ) {
   proved require state.size == stripe_count
-  claim never panics except [Counters.assemble]
+  claim never panics except [Counters.assemble, Counters.scatter]
+
+  with Stripes = state { _ = counters.add_to_counter(increment) }
+}
+
+// This covers the call of `Counters.scatter`, which the last one leaves out.
+pub fn storing_an_increment_never_panics(
+  counters: Counters,
+  take state: List<Stripe>,
+  increment: Increment,
+) {
+  proved require state.size == stripe_count
+  claim never panics except [
+    Counters.assemble,
+    find_shards,
+    Counters.try_admit,
+    memory_percent_for,
+    Counters.add_to_counter,
+    Stripe.remember,
+  ]
 
   with Stripes = state { _ = counters.add_to_counter(increment) }
 }

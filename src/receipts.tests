@@ -2,6 +2,8 @@ type Id = a | b | c
 type Seconds = Int where 0 <= it <= 12
 type Step = send(Id, is_large: Bool) | wait(Seconds)
 
+fn Receipts.ids(self) -> List<Text> { List.filled_by(@size(), at => @item_at(at).0) }
+
 test "receipts agree with a list of everything that was counted" (steps: List<Step>) {
   start = Clock.monotonic()
   var receipts = Receipts.new(), counted = List<(Id, u64, Int)>(), second = 0
@@ -15,7 +17,7 @@ test "receipts agree with a list of everything that was counted" (steps: List<St
         receipts.forget_expired(now)
         receipts.free_spare_room()
         recent = counted.filter(((_, _, at)) => second - at < 10)
-        expect receipts.by_id.size == recent.size
+        expect receipts.size() == recent.size
 
         if recent.first_where(each => each.0 == id) is some(first) {
           expected: Outcome = if first.1 == amount { :duplicate } else { :refused(:id_reused) }
@@ -39,9 +41,9 @@ test "the ids that outlast a flood are kept, and still expire, once its room is 
 
   receipts.forget_expired(start + 96s)
   receipts.free_spare_room()
-  expect receipts.peak.size == 3 and receipts.by_id.keys().sorted() == ["r97", "r98", "r99"]
+  expect receipts.ids() == ["r97", "r98", "r99"]
   receipts.forget_expired(start + 98s)
-  expect receipts.by_id.keys() == ["r99"]
+  expect receipts.ids() == ["r99"]
 }
 
 test "each restored id expires at its own time, and holds up no newer one" (
@@ -69,7 +71,7 @@ test "each restored id expires at its own time, and holds up no newer one" (
     receipts.forget_expired(start + second * 1s)
     receipts.free_spare_room()
     for number, window in windows + [new_window] {
-      expect receipts.by_id.has("r{number}") == (second < window)
+      expect (receipts.get("r{number}") is not none) == (second < window)
     }
   }
 }

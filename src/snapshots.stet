@@ -42,10 +42,10 @@ pub fn Counters.take_changes(self) -> Snapshot {
       unsaved = Stripes.take_unsaved(stripe)
       if unsaved.has_bills { has_bills = true }
       names.extend(unsaved.names)
-      for (_, receipt) in unsaved.ids { names.add(receipt.name) }
-      ids.append(take unsaved.ids)
+      for at in 0..unsaved.ids.size() { ids.push(unsaved.ids.item_at(at)) }
     }
 
+    for (_, receipt) in ids { names.add(receipt.name) }
     var changes = Snapshot { ids }
     if has_bills { changes.unlogged_bills = @unlogged_bills() }
     for name in names {

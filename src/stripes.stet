@@ -1,7 +1,8 @@
 // The state that the cores share. It's divided into stripes, each with a lock of its own.
 import ./peak { Peak }
 import ./protocol { Increment, Outcome }
-import ./receipts { Receipt, Receipts }
+import ./receipt_queue { Receipt, ReceiptQueue }
+import ./receipts { Receipts }
 import ./shards { Shard, ShardCount }
 import ./traffic { Busy, Traffic }
 import ./vacancies { Vacancies }
@@ -60,7 +61,7 @@ pub data Bill { id: Text, name: Text, total: u64, operator: Text }
 // What has changed since the last save: the ids that were counted, the names that were pinned,
 // unpinned or removed, and whether a bill has come or gone.
 pub data Unsaved {
-  ids: List<(Text, Receipt)> = [],
+  ids: ReceiptQueue = ReceiptQueue.new(),
   names: List<Text> = [],
   has_bills: Bool = false,
 }
@@ -74,7 +75,7 @@ pub type Stripe {
   routes: Map<Text, Route> = Map(),
   routes_peak: Peak = Peak.new(),
 
-  receipts: Receipts = Receipts.new(),
+  receipts: Receipts,
 
   // These are for all the counters. Only the first stripe's are used.
   counter_count: Size = 0,
@@ -92,7 +93,7 @@ pub type Stripe {
     take_unsaved,
     keep_bill,
     drop_bill,
-  ] { @unsaved == old @unsaved }
+  ] { identical(@unsaved, old @unsaved) }
   claim every method except [keep_bill, drop_bill] {
     identical(@unlogged_bills, old @unlogged_bills)
   }
@@ -108,7 +109,7 @@ pub type Stripe {
 
 // With `is_saving`, something has to keep calling `take_unsaved`.
 pub fn new(is_saving: Bool = false) -> List<Stripe> {
-  List.filled_by(stripe_count, _ => Stripe { is_saving })
+  List.filled_by(stripe_count, _ => Stripe { receipts: Receipts.new(), is_saving })
 }
 
 pub fn Stripe.shard(self, _stripe: Int, name: Str) -> Shard? { @shards.get(name)?.shard }
@@ -154,7 +155,7 @@ fn Stripe.set_route(edit self, stripe: Int, name: Str, route: Route) {
     other == name or @route(0, other) == (old self).route(0, other)
   }
 
-  claim @unsaved.ids == old @unsaved.ids
+  claim @unsaved.ids.items == old @unsaved.ids.items
   claim if @is_saving and stripe == 0 and (route.is_pinned or (old self).route(0, name).is_pinned) {
     @unsaved.names == old @unsaved.names + [name]
   } else {
@@ -197,9 +198,9 @@ fn Stripe.busiest(self, _stripe: Int) -> List<Busy> {
 // Returns the answer to an increment whose id is still within its window, or none for any other.
 fn Stripe.recall(edit self, _stripe: Int, increment: Increment, now: MonotonicTime) -> Outcome? {
   claim @receipts.is_left_of(old @receipts, now)
-  claim (result is none) == not @receipts.by_id.has(increment.id)
+  claim (result is none) == (@receipts.by_id(increment.id) is none)
   claim result is none or result == (old @receipts).recall(increment)
-  claim if (old @receipts).by_id.get(increment.id) is some(first) and now < first.expires {
+  claim if (old @receipts).by_id(increment.id) is some(first) and now < first.expires {
     result is not none
   }
 
@@ -209,42 +210,38 @@ fn Stripe.recall(edit self, _stripe: Int, increment: Increment, now: MonotonicTi
 
 fn Stripe.remember(edit self, _stripe: Int, increment: Increment, expires: MonotonicTime) {
   claim @receipts.recall(increment) == :duplicate
-    and @receipts.by_id[increment.id].expires == expires
+    and @receipts.by_id(increment.id)?.expires == expires
   claim every id: Text {
-    id == increment.id or @receipts.by_id.get(id) == (old @receipts).by_id.get(id)
+    id == increment.id or @receipts.by_id(id) == (old @receipts).by_id(id)
   }
 
   // A counted id waits to be saved just as it's remembered, and pushes no other change out.
   claim @unsaved.names == old @unsaved.names
-  claim @unsaved.ids
-    == if @is_saving {
-      old @unsaved.ids + [(increment.id, @receipts.by_id[increment.id])]
-    } else {
-      old @unsaved.ids
-    }
+  claim @receipts.by_id(increment.id) is some(kept)
+    and @unsaved.ids.items
+      == old @unsaved.ids.items + if @is_saving { [(increment.id, kept)] } else { [] }
 
   @receipts.remember(increment, expires)
   if @is_saving {
-    receipt = Receipt { name: increment.name, amount: increment.amount, expires }
-    @unsaved.ids.push((increment.id, receipt))
+    @unsaved.ids.push(increment.id, increment.name, increment.amount, expires)
   }
 }
 
 fn Stripe.mark_unsaved(edit self, _stripe: Int, name: Str) {
-  claim @unsaved.ids == old @unsaved.ids
+  claim @unsaved.ids.items == old @unsaved.ids.items
   claim @unsaved.names == if @is_saving { old @unsaved.names + [name] } else { old @unsaved.names }
 
   if @is_saving { @unsaved.names.push(name) }
 }
 
 fn Stripe.take_unsaved(edit self, _stripe: Int) -> Unsaved {
-  claim result == old @unsaved
+  claim identical(result, old @unsaved)
 
   replace(edit @unsaved, Unsaved {})
 }
 
 fn Stripe.keep_bill(edit self, _stripe: Int, bill: Bill) {
-  claim @unsaved == Unsaved { ..old @unsaved, has_bills: @is_saving }
+  claim identical(@unsaved, Unsaved { ..old @unsaved, has_bills: @is_saving })
   claim every id: Text {
     @unlogged_bills.get(id) == if id == bill.id { bill } else { (old @unlogged_bills).get(id) }
   }
@@ -254,7 +251,7 @@ fn Stripe.keep_bill(edit self, _stripe: Int, bill: Bill) {
 }
 
 fn Stripe.drop_bill(edit self, _stripe: Int, id: Str) {
-  claim @unsaved == Unsaved { ..old @unsaved, has_bills: @is_saving }
+  claim identical(@unsaved, Unsaved { ..old @unsaved, has_bills: @is_saving })
   claim every other: Text {
     other == id or @unlogged_bills.get(other) == (old @unlogged_bills).get(other)
   }
@@ -266,42 +263,42 @@ fn Stripe.drop_bill(edit self, _stripe: Int, id: Str) {
 fn Stripe.bills(self, _stripe: Int) -> List<Bill> { @unlogged_bills.values() }
 
 fn Stripe.restore_id(edit self, _stripe: Int, id: Str, receipt: Receipt) {
-  claim @receipts.by_id.get(id) == ((old @receipts).by_id.get(id) else receipt)
+  claim @receipts.by_id(id) == ((old @receipts).by_id(id) else receipt)
   claim every other: Text {
-    other == id or @receipts.by_id.get(other) == (old @receipts).by_id.get(other)
+    other == id or @receipts.by_id(other) == (old @receipts).by_id(other)
   }
 
   @receipts.restore(id, receipt)
 }
 
 fn Stripe.sort_restored(edit self, _stripe: Int) {
-  claim @receipts.by_id == old @receipts.by_id
+  claim @receipts.is_same_as(old @receipts)
 
   @receipts.sort_restored()
 }
 
-fn Stripe.id_count(self, _stripe: Int) -> Size { @receipts.by_id.size }
+fn Stripe.id_count(self, _stripe: Int) -> Size { @receipts.size() }
 
 // Returns the last few entries before that position, and the position of the first of them.
 //
 // A table can be read like that from its end to its start, while it changes. An entry only ever
 // moves toward the start, into the place of one that's removed, so none is missed.
-fn entries_before<V: Copy>(entries: Map<Text, V>, position: Size) -> (Size, List<(Text, V)>) {
-  end = min(position, entries.size)
+fn entries_before<T: Owned>(
+  position: Size,
+  size: Size,
+  entry_at: fn(Size) -> T,
+) -> (Size, List<T>) {
+  end = min(position, size)
   start = max(end - part_size, 0)
-  (
-    start,
-    List.filled_by(end - start, n => (entries.key_at(start + n), entries.value_at(start + n))),
-  )
+  (start, List.filled_by(end - start, n => entry_at(start + n)))
 }
 
 fn Stripe.names_before(self, _stripe: Int, position: Size) -> (Size, List<Text>) {
-  (start, slots) = entries_before(@shards, position)
-  (start, slots.map(((name, _)) => name))
+  entries_before(position, @shards.size, at => copy @shards.key_at(at))
 }
 
 fn Stripe.ids_before(self, _stripe: Int, position: Size) -> (Size, List<(Text, Receipt)>) {
-  entries_before(@receipts.by_id, position)
+  entries_before(position, @receipts.size(), at => @receipts.item_at(at))
 }
 
 fn Stripe.forget_expired(edit self, _stripe: Int, now: MonotonicTime) {
@@ -311,7 +308,7 @@ fn Stripe.forget_expired(edit self, _stripe: Int, now: MonotonicTime) {
 }
 
 fn Stripe.free_spare_room(edit self, _stripe: Int) {
-  claim @receipts.by_id == old @receipts.by_id
+  claim @receipts.is_same_as(old @receipts)
 
   @receipts.free_spare_room()
   if @shards_peak.try_reset(@shards.size) { @shards.shrink_to_fit() }
