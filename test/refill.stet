@@ -1,0 +1,107 @@
+// Checks that removed counters' room goes to new names in a server that's in use. slow/refill.stet
+// does so at full size.
+import net
+import settings
+import tasks
+import ./full_restart { add }
+import ./removal { fill_up, name_of, remove_all }
+import ./server { Machine, connect, kill, start, stop }
+
+pub type Restart = no_restart | after_stop | after_kill
+
+pub data Trial {
+  machine: Machine,
+  window: Duration,
+  name_size: Int = 20,
+  removed_percent: Int,
+  rate: Int = 1000,  // one counter's increments a second. A burst has three times that
+  burst_size: Int = 0,
+  restart: Restart,
+}
+
+// Sends that many increments at that rate, without making up for a stall. Returns the numbers of
+// those that were refused.
+fn send_at(port: net.Port, rate: Int, count: Int, name: concurrent fn(Int) -> Text) -> List<Int> {
+  prefix = "{Random.below(1 << 60)}-"
+  tasks
+    .map_index(8, client => {
+      socket = connect(port)
+      var refused = List<Int>(), due = Clock.monotonic() + client * 1s / rate
+      for number in client..count by 8 {
+        if tasks.sleep(due - Clock.monotonic()) is not :woke { break }
+        reply = tasks.uncanceled(1m, () => add(socket, name_of(prefix, number, 36), name(number)))
+        if reply != "counted" { refused.push(number) }
+        due = max(due + 8s / rate, Clock.monotonic() - 20ms)
+      }
+
+      refused
+    })
+    .flatten()
+}
+
+fn keep_using(port: net.Port, name: Str, rate: Int, time: Duration) {
+  if not send_at(port, rate, time.ms() * rate / 1000, _ => copy name).is_empty() {
+    panic("an increment was refused")
+  }
+}
+
+// Offers each name up to three times, and returns how many were accepted.
+fn offer(port: net.Port, trial: Trial, count: Int) -> Int {
+  var left = List.filled_by(count, number => name_of("b", number, trial.name_size))
+  for _ in 0..3 {
+    if left.is_empty() { break }
+    left = send_at(port, 2 * trial.rate, left.size, index => left[index]).map(index => left[index])
+    _ = tasks.sleep(trial.window + 2s)
+  }
+
+  count - left.size
+}
+
+pub fn check_refill(port: net.Port, trial: Trial) {
+  options: List<Text> = ["--data", "refill-{port}", "--id-window", "{trial.window}"]
+  var running = start(port, options, trial.machine)
+  names = fill_up(port, trial.name_size, trial.window)
+  removed = names.size * trial.removed_percent / 100
+  remove_all(port, names[..removed], total: 1)
+
+  hot = names[removed]
+  _ = send_at(port, 3 * trial.rate, trial.burst_size, _ => hot)
+  keep_using(port, hot, trial.rate, trial.window + 2s)
+  if trial.restart is not :no_restart {
+    if trial.restart is :after_kill { kill(running) } else { stop(running) }
+    running = start(port, options, trial.machine)
+  }
+
+  keep_using(port, hot, trial.rate, trial.window + 2s)
+  accepted = tasks.cancel_when(
+    () => offer(port, trial, removed),
+    () => keep_using(port, hot, trial.rate, 1h),
+  )
+  Log.line(
+    "{accepted} names of {trial.name_size} bytes took the room of {removed} ({trial.removed_percent}%), with a burst of {trial.burst_size} and {trial.restart}"
+  )
+  if 10 * accepted < 9 * removed { panic("that's too few") }
+  stop(running)
+}
+
+// The window is shorter than at full size, and the rate higher, so the ids take as large a share.
+fn main() {
+  port = settings.port("PORT") else panic("PORT isn't set")
+  trial = Trial {
+    machine: Machine { memory: "24MB" },
+    window: 3s,
+    removed_percent: 20,
+    rate: 2000,
+    restart: :no_restart,
+  }
+
+  _ = tasks.all(
+    () => check_refill(port, trial),
+    () => check_refill(port + 1, Trial {
+      ..trial,
+      removed_percent: 5,
+      burst_size: 60_000,
+      restart: :after_stop,
+    }),
+  )
+}
