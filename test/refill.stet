@@ -84,6 +84,21 @@ pub fn check_refill(port: net.Port, trial: Trial) {
   stop(running)
 }
 
+// Whatever the names' size, the steady traffic's ids take about 4% of the memory.
+fn draw_trial() -> Trial {
+  name_size = if Random.below(2) == 0 { 16 + Random.below(100) } else { 1024 - Random.below(900) }
+  rate = 330_000 / (name_size + 220)
+  Trial {
+    machine: Machine { memory: "24MB" },
+    window: 3s,
+    name_size,
+    removed_percent: 5 + Random.below(30),
+    rate,
+    burst_size: Random.below(30 * rate),
+    restart: Restart.all[Random.below(3)],
+  }
+}
+
 // The window is shorter than at full size, and the rate higher, so the ids take as large a share.
 fn main() {
   port = settings.port("PORT") else panic("PORT isn't set")
@@ -96,6 +111,7 @@ fn main() {
   }
 
   _ = tasks.all(
+    () => check_refill(port + 2, draw_trial()),
     () => check_refill(port, trial),
     () => check_refill(port + 1, Trial {
       ..trial,
