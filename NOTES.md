@@ -46,7 +46,7 @@
 - The report's busiest names are exact, as of the last time that rates were measured, so no line says `approximate`. They go by their figures, and then by name.
 - A split goes straight to the fewest shards that keep each within the split rate, up to the ceiling. A merge needs fewer shards to have been enough, at half of that rate, for the whole cool-down.
 - New names are refused once half of the memory limit is in use, and new increments at 70%. Resends, reads, merges, unpins and removals still work.
-- Past that half, new names may still take the room of removed ones: as many names, with as many bytes in all. That stops at 60% of the memory, or at 55% for a name whose table might double, so some names may be refused while others fit.
+- Past that half, new names may still take the room of removed ones: as many names, with as many bytes in all. Not counting the ids, that stops at 60% of the memory, or at 55% for a name whose table might double, so some names may be refused while others fit. Counting them, it stops at 65%. A restart keeps that room.
 - A split is refused if it might take memory past 60%, allowing for tables that double. So is a pin that adds shards, or that pins a whole counter which wasn't pinned.
 - The room of ids that have expired is free for any use within about two seconds. While other ids remain, their tables only shrink once a quarter of the entries are gone.
 - The room that a flood of splits or pins took, or that removed counters had, is given back for any use once three quarters of them are gone.

@@ -13,6 +13,7 @@ import ./receipt_queue { Receipt }
 import ./shards { Counter, Shard, ShardCount }
 import ./stripes { Bill, Route, Stripe, Stripes, stripe_count }
 import ./traffic { Busy, Traffic }
+import ./vacancies { Room }
 
 // Counters stay until they're removed, so they stop well short of the memory limit. If they could
 // fill it, there would be no room for request ids, and every increment would be refused.
@@ -23,9 +24,13 @@ pub const max_memory_percent_for_new_names = 50
 const max_memory_percent_for_resizes = 60
 
 // A name that takes a removed counter's room needs little or no more memory. One whose table might
-// double stops sooner, so that the tables can't use up the others' margin.
+// double stops sooner, so that the tables can't use up the others' margin. These two limits leave
+// out the ids, which only hold the room that's kept for them anyway.
 const max_memory_percent_for_vacancies = 60
 const max_memory_percent_for_vacancies_in_full_tables = 55
+
+// With the ids, such names still stop before increments do.
+const max_memory_percent_for_vacancies_with_ids = 65
 
 // Memory that something else needs now and then, in pages of 4 KB. The limits above allow for it.
 type ReservedPages = Int where 0 <= it <= 1_000_000
@@ -146,28 +151,43 @@ fn Counters.try_admit(self, row: [StripeIndex], name: Str) -> Bool {
   claim last Stripes.shard(@stripe_of(name), name) returned first
     and result == (first is not none or Stripes.try_admit(0, @max_counters) returned true)
   claim result
-    or (last serving.lasts_past(percent, @reserved_pages) returned true and percent >= 50)
+    or Counters.has_memory_for(self, _, name) returned false
     or Stripes.try_admit(0, @max_counters) returned false
-
-  // Only a name that fits in what removals have left is accepted past half, and none past 60%.
   claim before Stripes.try_admit(_, _, admitted) {
-    admitted == name
-      and last serving.lasts_past(percent, @reserved_pages) returned false
-      and (percent == 50
-        or (percent <= 60 and last Stripes.vacancies(0) returned left and left.fits(name)))
+    admitted == name and Counters.has_memory_for(self, _, name) returned true
   }
 
   if Stripes.shard(row[0], name) is not none { return true }
-  not serving.lasts_past(memory_percent_for(row[0], name), @reserved_pages)
-    and Stripes.try_admit(0, @max_counters, name)
+  @has_memory_for(row[0], name) and Stripes.try_admit(0, @max_counters, name)
 }
 
-// How much of the memory may be in use when this new name is accepted. The caller has to hold its
-// home stripe and the first.
-fn memory_percent_for(home: StripeIndex, name: Str) -> Int {
-  if not Stripes.vacancies(0).fits(name) { return max_memory_percent_for_new_names }
-  if Stripes.has_spare_slot(home) { return max_memory_percent_for_vacancies }
-  max_memory_percent_for_vacancies_in_full_tables
+// The caller has to hold the new name's home stripe and the first.
+fn Counters.has_memory_for(self, home: StripeIndex, name: Str) -> Bool {
+  claim result or serving.lasts_past(50, @reserved_pages) returned true
+
+  // Only a name that fits in what removals have left is accepted past half. None is past 60%
+  // without the ids, or past 65% with them.
+  claim if result {
+    serving.lasts_past(50, @reserved_pages) returned false
+      or (last Stripes.vacancies(0) returned left
+        and left.fits(name)
+        and serving.lasts_past(65, @reserved_pages) returned false
+        and last Stripes.pages_of_ids returned id_pages
+        and last serving.lasts_past(percent, pages) returned false
+        and percent <= 60
+        and pages == @reserved_pages - id_pages)
+  }
+
+  if not serving.lasts_past(max_memory_percent_for_new_names, @reserved_pages) { return true }
+  if not Stripes.vacancies(0).fits(name) { return false }
+  if serving.lasts_past(max_memory_percent_for_vacancies_with_ids, @reserved_pages) { return false }
+  percent = if Stripes.might_double(home) {
+    max_memory_percent_for_vacancies_in_full_tables
+  } else {
+    max_memory_percent_for_vacancies
+  }
+
+  not serving.lasts_past(percent, @reserved_pages - Stripes.pages_of_ids(0))
 }
 
 // How many times the amount has gone into a total, by one shard or by the whole counter.

@@ -17,6 +17,7 @@ import ./receipt_queue { Receipt }
 import ./saves { Saves }
 import ./startup { refuse }
 import ./stripes { Bill }
+import ./vacancies { Room }
 
 const log_name = "counters"
 
@@ -51,7 +52,7 @@ const max_memory_percent_for_cores_with_ids = 85
 data SavedId { id: Str, name: Str, amount: u64, expires: Duration }
 
 // A counter's state replaces any earlier one. So totals don't depend on ids that have expired.
-// A list of bills replaces any earlier one too.
+// A list of bills replaces any earlier one too, and so does the vacant room.
 data Record is Bytes {
   run_time: Duration,
   memory_limit: Int? = none,
@@ -59,6 +60,7 @@ data Record is Bytes {
   removed: List<Text> = [],
   ids: List<SavedId>,
   unlogged_bills: List<Bill>? = none,
+  vacant_room: Room? = none,
 }
 
 // How things stood at the last record.
@@ -93,6 +95,7 @@ fn Folder.encode(self, take snapshot: Snapshot) -> List<u8> {
     removed: take snapshot.removed,
     ids,
     unlogged_bills: take snapshot.unlogged_bills,
+    vacant_room: @counters.vacant_room(),
   })
 }
 
@@ -120,6 +123,8 @@ fn restore_counters(path: Path, counters: Counters) -> LastRun {
       if state.pin is none { pinned.swap_remove(state.name) } else { pinned[state.name] = state }
       counters.restore(CounterState { ..state, pin: none }) catch _ { return false }
     }
+
+    if record.vacant_room is some(room) { counters.restore_vacant_room(room) }
 
     // This goes by the record's own limit. Under that, counters that were removed later may seem
     // to take too much, since the runtime is slow to notice what has been freed.

@@ -52,6 +52,7 @@ claim never uses Stripes.drop_bill except [billing.settle]
 claim never uses Counters.restore except [data_folder.restore_counters]
 claim never uses Counters.restore_removal except [data_folder.restore_counters]
 claim never uses Counters.restore_bill except [data_folder.restore_counters]
+claim never uses Stripes.restore_vacancies except [data_folder.restore_counters]
 claim never uses Stripes.restore_id except [data_folder.Folder.restore_ids]
 
 // Only the rounds of saving take the changes, or say that they're saved.

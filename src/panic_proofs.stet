@@ -8,7 +8,7 @@
 // `stet prove` may say that `Counters.assemble` needn't be listed. Without it the claims are false.
 part of counters
 
-// All of `add` is too much for one proof. The next three cover what this one leaves out.
+// All of `add` is too much for one proof. The next four cover what this one leaves out.
 pub fn add_never_panics(
   counters: Counters,
   take state: List<Stripe>,
@@ -20,6 +20,7 @@ pub fn add_never_panics(
     Counters.assemble,
     Counters.add_to_counter,
     Counters.try_admit,
+    Counters.has_memory_for,
     Counters.scatter,
     find_shards,
     Stripe.remember,
@@ -40,19 +41,8 @@ pub fn add_to_shard_never_panics(
   with Stripes = state { _ = counters.add_to_shard(increment, core) }
 }
 
+// This takes three proofs. Apart from `Counters.assemble`, no function is left out of them all.
 pub fn add_to_counter_never_panics(
-  counters: Counters,
-  take state: List<Stripe>,
-  increment: Increment,
-) {
-  proved require state.size == stripe_count
-  claim never panics except [Counters.assemble, Counters.scatter]
-
-  with Stripes = state { _ = counters.add_to_counter(increment) }
-}
-
-// This covers the call of `Counters.scatter`, which the last one leaves out.
-pub fn storing_an_increment_never_panics(
   counters: Counters,
   take state: List<Stripe>,
   increment: Increment,
@@ -62,9 +52,40 @@ pub fn storing_an_increment_never_panics(
     Counters.assemble,
     find_shards,
     Counters.try_admit,
-    memory_percent_for,
+    Counters.has_memory_for,
+    Counters.scatter,
+  ]
+
+  with Stripes = state { _ = counters.add_to_counter(increment) }
+}
+
+pub fn gathering_to_add_never_panics(
+  counters: Counters,
+  take state: List<Stripe>,
+  increment: Increment,
+) {
+  proved require state.size == stripe_count
+  claim never panics except [
+    Counters.assemble,
     Counters.add_to_counter,
     Stripe.remember,
+    Counters.scatter,
+  ]
+
+  with Stripes = state { _ = counters.add_to_counter(increment) }
+}
+
+pub fn scattering_to_add_never_panics(
+  counters: Counters,
+  take state: List<Stripe>,
+  increment: Increment,
+) {
+  proved require state.size == stripe_count
+  claim never panics except [
+    Counters.assemble,
+    Counters.add_to_counter,
+    Stripe.remember,
+    find_shards,
   ]
 
   with Stripes = state { _ = counters.add_to_counter(increment) }

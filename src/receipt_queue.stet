@@ -62,6 +62,12 @@ pub fn ReceiptQueue.size(self) -> Size {
   @entries.size
 }
 
+pub fn ReceiptQueue.text_size(self) -> Int {
+  var sum = 0
+  for block in @blocks { sum = sum.saturating_add(block.size) }
+  sum
+}
+
 fn ReceiptQueue.block_of(self, entry: Entry) -> [u8] { @blocks[Int(entry.block -% @first_block)] }
 
 pub fn ReceiptQueue.id_at(self, at: Size) -> [u8] {

@@ -3,6 +3,9 @@ import siphash
 import ./peak { Peak }
 import ./receipt_queue { Receipt, ReceiptQueue }
 
+// About what a receipt takes besides its id and its name, allowing for tables that double.
+const receipt_overhead = 150
+
 pub type ReceiptTable {
   queue: ReceiptQueue = ReceiptQueue.new(),
 
@@ -48,6 +51,11 @@ pub fn ReceiptTable.new() -> ReceiptTable {
 }
 
 pub fn ReceiptTable.size(self) -> Size { @queue.size() }
+
+// About how many bytes it takes. This runs in `atomic` blocks, so it stops at the largest Size.
+pub fn ReceiptTable.memory(self) -> Size {
+  @queue.text_size().saturating_add(@size().saturating_mul(receipt_overhead)).to_size_clamped()
+}
 
 pub fn ReceiptTable.item_at(self, at: Size) -> (Text, Receipt) { @queue.item_at(at) }
 

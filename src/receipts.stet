@@ -28,6 +28,8 @@ fn Receipts.get(self, id: Str) -> Receipt? { @counted.get(id) else @restored.get
 
 pub fn Receipts.size(self) -> Size { @restored.size() + @counted.size() }
 
+pub fn Receipts.memory(self) -> Size { (@restored.memory() + @counted.memory()).to_size_clamped() }
+
 // A receipt only ever moves toward the start, as those before it expire.
 pub fn Receipts.item_at(self, at: Size) -> (Text, Receipt) {
   if at < @restored.size() {

@@ -96,6 +96,10 @@ pub fn Counters.id_count(self) -> Int {
 // About how much memory the counters that have been removed took, in all.
 pub fn Counters.removed_bytes(self) -> Int { Stripes.vacancies(0).ever_left }
 
+pub fn Counters.vacant_room(self) -> Room { Stripes.vacancies(0).room() }
+
+pub fn Counters.restore_vacant_room(self, room: Room) { Stripes.restore_vacancies(0, room) }
+
 // Makes the counter as it was saved, whatever the quota of names. Nothing here is refused for lack
 // of memory either, so the caller has to watch that. A later call can replace a state, unless that
 // had a pin.

@@ -23,7 +23,9 @@ Unlocked is Stripes {
     try_admit,
     release,
     vacancies,
-    has_spare_slot,
+    restore_vacancies,
+    might_double,
+    pages_of_ids,
     mark_unsaved,
     take_unsaved,
     keep_bill,

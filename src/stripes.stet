@@ -5,7 +5,7 @@ import ./receipt_queue { Receipt, ReceiptQueue }
 import ./receipts { Receipts }
 import ./shards { Shard, ShardCount }
 import ./traffic { Busy, Traffic }
-import ./vacancies { Vacancies }
+import ./vacancies { Room, Vacancies }
 
 // No two shards of a counter are in the same stripe.
 pub const stripe_count = shards.max_shards
@@ -33,7 +33,9 @@ pub locked port Stripes = Stripe {
   try_admit,
   release,
   vacancies,
-  has_spare_slot,
+  restore_vacancies,
+  might_double,
+  pages_of_ids,
   mark_unsaved,
   take_unsaved,
   keep_bill,
@@ -351,5 +353,12 @@ fn Stripe.release(edit self, _stripe: Int, name: Str) {
 
 fn Stripe.vacancies(self, _stripe: Int) -> Vacancies { @vacancies }
 
-// Returns true if the table has held more shards than it does, so that another can't make it grow.
-fn Stripe.has_spare_slot(self, _stripe: Int) -> Bool { @shards.size < @shards_peak.size }
+fn Stripe.restore_vacancies(edit self, _stripe: Int, room: Room) { @vacancies.restore(room) }
+
+// A table doubles as it passes a power of two, unless it has held more shards than it does.
+fn Stripe.might_double(self, _stripe: Int) -> Bool {
+  @shards.size.is_power_of_two() and @shards.size >= @shards_peak.size
+}
+
+// About how much memory the ids take, in all the stripes together. This one stands for the others.
+fn Stripe.pages_of_ids(self, _stripe: Int) -> Size { @receipts.memory() / (4096 / stripe_count) }

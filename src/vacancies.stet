@@ -6,6 +6,9 @@
 // About what a counter takes besides its name.
 const place_size = 150
 
+// What a restart keeps, since a rewritten log no longer has the removals themselves.
+pub data Room { places: Int, name_bytes: Int } where places >= 0 and name_bytes >= 0
+
 pub type Vacancies {
   places: Int = 0,
   name_bytes: Int = 0,
@@ -16,6 +19,13 @@ pub type Vacancies {
   claim @places >= 0 and @name_bytes >= 0
 
 pub fn Vacancies.new() -> Vacancies { Vacancies {} }
+
+pub fn Vacancies.room(self) -> Room { Room { places: @places, name_bytes: @name_bytes } }
+
+pub fn Vacancies.restore(edit self, room: Room) {
+  @places = room.places
+  @name_bytes = room.name_bytes
+}
 
 // As in traffic.stet, a count stops at the largest Int, since this runs in `atomic` blocks.
 pub fn Vacancies.add(edit self, name: Str) {
