@@ -1,5 +1,5 @@
 // Checks at full size that floods of ids give their room back. The gate doesn't run this. It takes
-// about five minutes, and leaves its folders behind, so after `stet build`, run it in an empty
+// about ten minutes, and leaves its folders behind, so after `stet build`, run it in an empty
 // folder:
 //
 //     PROGRAM=PROJECT/tmp/main PORT=7400 stet run PROJECT/slow/floods.stet

@@ -7,7 +7,8 @@ import ./full_restart { add, send_many }
 import ./removal { fill_up, name_of }
 import ./server { Machine, connect, start, stop }
 
-pub data Trial { machine: Machine, window: Duration, is_saving: Bool }
+// Filling ends with a round that adds under `few_names`.
+pub data Trial { machine: Machine, window: Duration, is_saving: Bool, few_names: Int = 50 }
 
 // One increment in 50 makes a counter. It ends once the memory is full, or as full as it will get.
 fn flood(port: net.Port, name_size: Int, window: Duration) {
@@ -31,7 +32,7 @@ fn capacity(port: net.Port, trial: Trial, flood_sizes: [Int], name_size: Int) ->
   }
 
   if add(connect(port), "q", "short") != "counted" { panic("a short name was refused") }
-  names = fill_up(port, name_size, trial.window)
+  names = fill_up(port, name_size, trial.window, trial.few_names)
   stop(running)
   names.size
 }
@@ -49,6 +50,12 @@ pub fn check_floods(port: net.Port, trial: Trial, flood_sizes: [Int], name_size:
 
 fn main() {
   port = settings.port("PORT") else panic("PORT isn't set")
-  trial = Trial { machine: Machine { memory: "32MB" }, window: 1s, is_saving: Random.below(2) == 0 }
+  trial = Trial {
+    machine: Machine { memory: "40MB" },
+    window: 1s,
+    is_saving: Random.below(2) == 0,
+    few_names: 500,
+  }
+
   check_floods(port, trial, [1000, 700, 500, 400, 200, 100], name_size: 300)
 }

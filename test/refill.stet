@@ -13,6 +13,7 @@ pub data Trial {
   machine: Machine,
   window: Duration,
   name_size: Int = 20,
+  few_names: Int = 50,  // filling ends with a round that adds fewer
   removed_percent: Int,
   rate: Int = 1000,  // one counter's increments a second. A burst has three times that
   burst_size: Int = 0,
@@ -49,8 +50,8 @@ fn keep_using(port: net.Port, name: Str, rate: Int, time: Duration) {
 fn offer(port: net.Port, trial: Trial, count: Int) -> Int {
   var left = List.filled_by(count, number => name_of("b", number, trial.name_size))
   for _ in 0..3 {
-    if left.is_empty() { break }
     left = send_at(port, 2 * trial.rate, left.size, index => left[index]).map(index => left[index])
+    if left.is_empty() { break }
     _ = tasks.sleep(trial.window + 2s)
   }
 
@@ -60,7 +61,7 @@ fn offer(port: net.Port, trial: Trial, count: Int) -> Int {
 pub fn check_refill(port: net.Port, trial: Trial) {
   options: List<Text> = ["--data", "refill-{port}", "--id-window", "{trial.window}"]
   var running = start(port, options, trial.machine)
-  names = fill_up(port, trial.name_size, trial.window)
+  names = fill_up(port, trial.name_size, trial.window, trial.few_names)
   removed = names.size * trial.removed_percent / 100
   remove_all(port, names[..removed], total: 1)
 
@@ -92,6 +93,7 @@ fn draw_trial() -> Trial {
     machine: Machine { memory: "24MB" },
     window: 3s,
     name_size,
+    few_names: rate,
     removed_percent: 5 + Random.below(30),
     rate,
     burst_size: Random.below(30 * rate),
@@ -105,6 +107,7 @@ fn main() {
   trial = Trial {
     machine: Machine { memory: "24MB" },
     window: 3s,
+    few_names: 1500,
     removed_percent: 20,
     rate: 2000,
     restart: :no_restart,

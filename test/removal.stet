@@ -62,14 +62,14 @@ fn fill(port: net.Port, prefix: Str, name_size: Int, rate: Int) -> List<Text> {
     .flatten()
 }
 
-// Fills the server again each time that the ids have expired, until it takes hardly any more.
-pub fn fill_up(port: net.Port, name_size: Int, window: Duration) -> List<Text> {
+// Fills the server again each time that the ids have expired, until it takes under `few` more.
+pub fn fill_up(port: net.Port, name_size: Int, window: Duration, few: Int) -> List<Text> {
   var names = List<Text>()
   loop {
     made = fill(port, "a{names.size}-", name_size, rate: 8000)
     names.extend(made)
     _ = tasks.sleep(window + 2s)
-    if made.size < 50 { return names }
+    if made.size < few { return names }
   }
 }
 
