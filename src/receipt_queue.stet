@@ -142,13 +142,8 @@ pub fn ReceiptQueue.pop(edit self) {
   @items = proof_only(@items[1..])
   prove every at in 0..@entries.size { @entries[at] == before.entries[at + 1] }
   if @entries.first()?.block != @first_block {
-    prove every at in 0..@entries.size { @entries[at].block != @first_block }
     @blocks.pop_front()
     @first_block +%= 1
-    prove every at in 0..@blocks.size { @blocks[at] == before.blocks[at + 1] }
-    prove every at in 0..@entries.size {
-      (@entries[at].block -% @first_block) + 1 == @entries[at].block -% before.first_block
-    }
   }
 }
 

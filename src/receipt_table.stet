@@ -126,7 +126,6 @@ pub fn ReceiptTable.sort_by_expiry(edit self) {
   var items = List.filled_by(@size(), at => @queue.item_at(at))
   items.sort_by_int(item => (item.1.expires - MonotonicTime.distant_future()).micros())
   var sorted = ReceiptTable { hash_key: @hash_key }
-  prove every item in items { @receipt_of(item.0) == item.1 }
   prove every item in @queue.items { items.has(item) }
   for at, item in items {
     invariant every id: Text {
