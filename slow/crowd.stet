@@ -6,7 +6,7 @@ import net
 import settings
 import tasks
 import /test/crowd
-import /test/server { with_server }
+import /test/helpers/server { with_server }
 
 const seconds = 180
 

@@ -6,7 +6,7 @@
 import settings
 import tasks
 import /test/floods { Trial, check_floods }
-import /test/server { Machine }
+import /test/helpers/server { Machine }
 
 fn main() {
   port = settings.port("PORT") else panic("PORT isn't set")

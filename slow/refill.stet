@@ -6,7 +6,7 @@
 import settings
 import tasks
 import /test/refill { Trial, check_refill }
-import /test/server { Machine }
+import /test/helpers/server { Machine }
 
 fn main() {
   port = settings.port("PORT") else panic("PORT isn't set")

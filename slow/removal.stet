@@ -5,7 +5,7 @@
 //     PROGRAM=PROJECT/tmp/main PORT=7400 stet run PROJECT/slow/removal.stet
 import settings
 import /test/removal
-import /test/server { Machine }
+import /test/helpers/server { Machine }
 
 fn main() {
   port = settings.port("PORT") else panic("PORT isn't set")

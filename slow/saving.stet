@@ -6,8 +6,10 @@ import net
 import settings
 import tasks
 import /test/crashes
-import /test/full_restart { add, folder_size, send_many }
-import /test/server { Machine, ask, connect, kill, start, stop }
+import /test/full_restart
+import /test/helpers/client { add, ask }
+import /test/helpers/load { send_many }
+import /test/helpers/server { Machine, folder_size, kill, start, stop }
 
 const machine = Machine { memory: "2GB" }
 

@@ -5,8 +5,10 @@ import net
 import settings
 import streams
 import tasks
-import ./full_restart { add, send_many }
-import ./server { ask, ask_once, connect, kill, start, stop }
+import ./helpers/client { add, ask, ask_once, connect }
+import ./helpers/load { send_many }
+import ./helpers/operator { token }
+import ./helpers/server { kill, start, stop }
 
 // Returns their names. Each has a total of 1.
 fn make_counters(port: net.Port, count: Int) -> List<Text> {
@@ -25,7 +27,7 @@ fn make_counters(port: net.Port, count: Int) -> List<Text> {
 fn try_removing(port: net.Port, names: [Text]) {
   {
     connection = net.connect("127.0.0.1", port)
-    connection.add("auth {server.token}\n" + names.map(name => "remove {name}\n").join(""))
+    connection.add("auth {token}\n" + names.map(name => "remove {name}\n").join(""))
     var reader = streams.LineReader.new(4096)
     for _ in 0..=2 * names.size {
       if not tasks.limit_waits(1s, () => connection.next_line(edit reader)) { return }

@@ -5,7 +5,8 @@ import io
 import net
 import settings
 import tasks
-import ./server { Machine, ask, ask_once, check_exit, connect, kill, launch, start, stop }
+import ./helpers/client { ask, ask_once, connect }
+import ./helpers/server { Machine, check_exit, kill, launch, start, stop, wait_until }
 
 type Progress { acknowledged: Int = 0 }
 
@@ -92,7 +93,7 @@ fn check_splits_and_merges(port: net.Port) {
   running = start(port, ["--data", "hot", "--split-rate", "20", "--cool-down", "1s"])
   socket = connect(port)
   var total = 0
-  server.wait_until("a split", () => {
+  wait_until("a split", () => {
     for _ in 0..50 {
       total += 1
       _ = ask(socket, "add", "s{total}", "sale 1")
@@ -101,7 +102,7 @@ fn check_splits_and_merges(port: net.Port) {
     ask(socket, "get", "hot{total}", "sale")[2..4].join(" ") == "{total} split"
   })
 
-  server.wait_until(
+  wait_until(
     "a merge",
     () => ask(socket, "get", "cool", "sale")[2..].join(" ") == "{total} whole 1",
   )

@@ -3,7 +3,9 @@
 import net
 import settings
 import tasks
-import ./server { ask, connect, operate, with_server }
+import ./helpers/client { ask, connect }
+import ./helpers/operator { operate }
+import ./helpers/server { with_server }
 
 fn add_names_until_full(port: net.Port, edit names: List<Text>, name_size: Int) {
   socket = connect(port)

@@ -3,9 +3,10 @@
 import net
 import settings
 import tasks
-import ./full_restart { add, send_many }
-import ./removal { fill_up, name_of }
-import ./server { Machine, connect, start, stop }
+import ./removal { fill_up }
+import ./helpers/client { add, connect, name_of }
+import ./helpers/load { send_many }
+import ./helpers/server { Machine, start, stop }
 
 // Filling ends with a round that adds under `few_names`.
 pub data Trial { machine: Machine, window: Duration, is_saving: Bool, few_names: Int = 50 }

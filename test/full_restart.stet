@@ -1,36 +1,12 @@
 // Checks that the built server keeps counting while it saves with its memory full, and that it then
 // restarts. slow/saving.stet does so for longer.
-import io
 import net
 import settings
 import tasks
-import ./server { Machine, ask, check_exit, connect, kill, launch, operate, start, stop }
-
-// Calls `send` with each number below `count`, from many clients at once. A client stops when that
-// returns false. Returns the numbers for which it returned true.
-pub fn send_many(
-  port: net.Port,
-  count: Int,
-  client_count: Int = 32,
-  send: concurrent fn(net.Socket, Int) -> Bool,
-) -> List<Int> {
-  tasks
-    .map_index(client_count, client => {
-      socket = connect(port)
-      var done = List<Int>()
-      for number in client..count by client_count {
-        if not send(socket, number) { break }
-        done.push(number)
-      }
-
-      done
-    })
-    .flatten()
-}
-
-pub fn add(socket: net.Socket, id: Str, name: Str) -> Text {
-  ask(socket, "add", id, "{name} 1", patience: 30s)[2]
-}
+import ./helpers/client { add, ask, connect }
+import ./helpers/load { send_many }
+import ./helpers/operator { operate, pin_until_full }
+import ./helpers/server { Machine, check_exit, folder_size, kill, launch, start, stop, wait_until }
 
 // Makes about as many counters as the server will ever accept, each with a total of 1.
 fn fill(port: net.Port, name_size: Int) -> List<Text> {
@@ -83,7 +59,7 @@ pub fn check_restart_when_full(
   machine = Machine { memory: "40MB" }
   first = start(port, ["--data", folder, "--id-window", "1s"], machine)
   names = fill(port, name_size)
-  pin_count = if has_pins { server.pin_until_full(port, names, 8) } else { 0 }
+  pin_count = if has_pins { pin_until_full(port, names, 8) } else { 0 }
   used = use_in_turn(port, names, rate, seconds)
   kill(first)
 
@@ -127,10 +103,6 @@ pub fn check_restart_when_full(
   )
 }
 
-pub fn folder_size(folder: Path) -> Int {
-  io.list(folder).sum(entry => entry.stat.size) catch e { panic("{e}") }
-}
-
 // Once a flood's ids have expired, the folder is small again, and a lower limit will do.
 fn check_shrinking(port: net.Port) {
   options: List<Text> = ["--data", "flood", "--id-window", "5s"]
@@ -142,7 +114,7 @@ fn check_shrinking(port: net.Port) {
   )
 
   // The last checkpoint may have up to 10,000 ids, of about 145 bytes each. The flood took 9 MB.
-  server.wait_until("a small folder", () => folder_size("flood") < 2_000_000)
+  wait_until("a small folder", () => folder_size("flood") < 2_000_000)
   kill(first)
 
   second = start(port, options, Machine { memory: "16MB" })
@@ -156,7 +128,7 @@ fn check_room_while_saving(port: net.Port) {
   options: List<Text> = ["--data", "tight", "--id-window", "1ms"]
   var running = start(port, options, Machine { memory: "20MB" })
   names = fill(port, 1024)
-  _ = server.pin_until_full(port, names, 8)
+  _ = pin_until_full(port, names, 8)
   for round in 0..2 {
     counted = send_many(port, 20_000, (socket, turn) => {
       add(socket, (2 * turn + round).zero_pad(128), names[turn % names.size]) == "counted"

@@ -2,8 +2,10 @@
 import io
 import net
 import settings
-import ./full_restart { add, send_many }
-import ./server { Machine, ask, connect, operate, start, stop }
+import ./helpers/client { add, ask, connect }
+import ./helpers/load { send_many }
+import ./helpers/operator { operate }
+import ./helpers/server { Machine, start, stop }
 
 const memory_limits: List<Setting> = ["16MB", "18MB", "24MB", "32MB", "50MB"]
 const other_core_counts: List<Setting> = ["2", "5", "9", "13", "17", "21", "30", "41", "52", "63"]

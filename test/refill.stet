@@ -3,9 +3,10 @@
 import net
 import settings
 import tasks
-import ./full_restart { add }
-import ./removal { fill_up, name_of, remove_all }
-import ./server { Machine, connect, kill, start, stop }
+import ./removal { fill_up }
+import ./helpers/client { add, connect, name_of }
+import ./helpers/operator { remove_all }
+import ./helpers/server { Machine, kill, start, stop }
 
 pub type Restart = no_restart | after_stop | after_kill
 

@@ -2,43 +2,11 @@
 // names. slow/removal.stet does the second at full size.
 import net
 import settings
-import streams
 import tasks
-import ./full_restart { add, folder_size, send_many }
-import ./server { Machine, ask, connect, kill, operate, start, stop }
-
-fn next_line(connection: net.Conn, edit reader: streams.LineReader) -> Text {
-  if not connection.next_line(edit reader) { panic("the control connection was closed") }
-  reader.line().utf8_lossy()
-}
-
-// Each name has to have that total, or else no counter. Many operators remove them at once.
-pub fn remove_all(port: net.Port, names: [Text], total: Int?) {
-  tasks.each_index(min(names.size, 32), operator => {
-    connection = net.connect("127.0.0.1", port)
-    var reader = streams.LineReader.new(4096)
-    connection.add("auth {server.token}\n")
-    if next_line(connection, edit reader) != "ok" { panic("the sign-in failed") }
-    for index in operator..names.size by 32 {
-      connection.add("remove {names[index]}\n")
-      expected: List<Text> = match total {
-        some(amount) => ["removed {names[index]} {amount}", "ok"]
-        none => ["refused unknown"]
-      }
-
-      for line in expected {
-        reply = next_line(connection, edit reader)
-        if reply != line { panic("removal {index} got {reply}") }
-      }
-    }
-  }) catch e {
-    panic("removing: {e}")
-  }
-}
-
-pub fn name_of(prefix: Str, number: Int, size: Int) -> Text {
-  prefix + number.zero_pad(size - prefix.size)
-}
+import ./helpers/client { add, ask, connect, name_of }
+import ./helpers/load { send_many }
+import ./helpers/operator { operate, remove_all }
+import ./helpers/server { Machine, folder_size, kill, start, stop, wait_until }
 
 // Makes names at that rate until they're refused, each with a total of 1.
 fn fill(port: net.Port, prefix: Str, name_size: Int, rate: Int) -> List<Text> {
@@ -157,7 +125,7 @@ fn check_shrinking(port: net.Port) {
   first = start(port, options, Machine { memory: "256M" })
   names = offer(port, 0, List.filled_by(20_000, number => name_of("a", number, 1024)))
   remove_all(port, names[..16_000], total: 1)
-  server.wait_until("a small folder", () => folder_size("shrunk") < 12_000_000)
+  wait_until("a small folder", () => folder_size("shrunk") < 12_000_000)
   kill(first)
 
   second = start(port, options, Machine { memory: "25MB" })

@@ -2,7 +2,9 @@
 import net
 import settings
 import tasks
-import ./server { ask, connect, operate, with_server }
+import ./helpers/client { ask, connect }
+import ./helpers/operator { operate }
+import ./helpers/server { with_server }
 
 // Adds 1 to each name, and returns the report's names and figures two seconds later.
 fn busiest_after(port: net.Port, names: [Text]) -> List<Text> {

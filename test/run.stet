@@ -2,7 +2,9 @@
 import net
 import settings
 import tasks
-import ./server { ask, connect, operate, pin_until_full, wait_until, with_server }
+import ./helpers/client { ask, connect }
+import ./helpers/operator { operate, pin_until_full }
+import ./helpers/server { wait_until, with_server }
 
 type Progress { sent: Int = 0, acknowledged: Int = 0 }
 

@@ -3,7 +3,9 @@ import net
 import settings
 import streams
 import tasks
-import ./server { ask, ask_once, check_exit, connect, launch, start, stop }
+import ./helpers/client { ask, ask_once, connect }
+import ./helpers/operator { token }
+import ./helpers/server { check_exit, launch, start, stop }
 
 // Returns once it's canceled.
 fn add_in_vain(port: net.Port) {
@@ -19,7 +21,7 @@ fn pin_in_vain(port: net.Port) {
     var reader = streams.LineReader.new(4096)
     is_answered = {
       connection = net.connect("127.0.0.1", port)
-      connection.add("auth {server.token}\npin n 4\n")
+      connection.add("auth {token}\npin n 4\n")
       connection.next_line(edit reader) and reader.line() == "ok"
     } catch _ {
       false
