@@ -7,7 +7,7 @@ import streams
 import tasks
 import ./helpers/client { add, ask, ask_once, connect }
 import ./helpers/load { send_many }
-import ./helpers/operator { token }
+import ./helpers/operator { sign_in }
 import ./helpers/server { kill, start, stop }
 
 // Returns their names. Each has a total of 1.
@@ -26,12 +26,9 @@ fn make_counters(port: net.Port, count: Int) -> List<Text> {
 // replies stop for a second.
 fn try_removing(port: net.Port, names: [Text]) {
   {
-    connection = net.connect("127.0.0.1", port)
-    connection.add("auth {token}\n" + names.map(name => "remove {name}\n").join(""))
-    var reader = streams.LineReader.new(4096)
-    for _ in 0..=2 * names.size {
-      if not tasks.limit_waits(1s, () => connection.next_line(edit reader)) { return }
-      if reader.line().starts_with("refused") { return }
+    var operator = tasks.limit_waits(1s, () => sign_in(port, names.map(name => "remove {name}")))
+    for _ in 0..2 * names.size {
+      if tasks.limit_waits(1s, () => operator.next_line()).starts_with("refused") { return }
     }
   } catch _ {}  // The server may be killed at any point.
 }

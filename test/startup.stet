@@ -1,10 +1,9 @@
 // Starts the built server where it lacks a port.
 import net
 import settings
-import streams
 import tasks
 import ./helpers/client { ask, ask_once, connect }
-import ./helpers/operator { token }
+import ./helpers/operator { sign_in }
 import ./helpers/server { check_exit, launch, start, stop }
 
 // Returns once it's canceled.
@@ -18,16 +17,8 @@ fn add_in_vain(port: net.Port) {
 // Returns once it's canceled.
 fn pin_in_vain(port: net.Port) {
   while tasks.sleep(100us) is :woke {
-    var reader = streams.LineReader.new(4096)
-    is_answered = {
-      connection = net.connect("127.0.0.1", port)
-      connection.add("auth {token}\npin n 4\n")
-      connection.next_line(edit reader) and reader.line() == "ok"
-    } catch _ {
-      false
-    }
-
-    if is_answered { panic("an operator was answered") }
+    _ = sign_in(port, ["pin n 4"]) catch _ { continue }
+    panic("an operator was answered")
   }
 }
 

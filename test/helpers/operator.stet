@@ -1,69 +1,76 @@
 // Operators' commands, for the scripts.
+import error
 import net
 import streams
 import tasks
+import ./server
 
-pub const token = "0123456789abcdef"
+pub type Operator { connection: net.Conn, reader: streams.LineReader }
+
+// `commands` go along with the token, without waiting for its reply.
+pub fn sign_in(port: net.Port, commands: [Text] = []) -> Operator {
+  connection = net.connect("127.0.0.1", port)
+  var operator = Operator { connection, reader: streams.LineReader.new(4096) }
+  operator.send((["auth {server.token}"] + commands).join("\n"))
+  operator.check_reply(["ok"])
+  operator
+}
+
+pub fn Operator.send(self, command: Str) { @connection.add("{command}\n") }
+
+pub fn Operator.next_line(edit self) -> Text {
+  if not @connection.next_line(edit @reader) {
+    fail error.unavailable("the control connection was closed")
+  }
+
+  @reader.line().utf8_lossy()
+}
+
+pub fn Operator.check_reply(edit self, expected: [Text]) {
+  for line in expected {
+    reply = @next_line()
+    if reply != line { panic("an operator got {reply}, and not {line}") }
+  }
+}
 
 // Returns the lines of the reply, without the `ok` that ends it.
 pub fn operate(port: net.Port, command: Str) -> List<Text> {
-  exchange(port, command) catch e { panic("{command}: {e}") }
-}
-
-fn exchange(port: net.Port, command: Str) -> List<Text> {
-  connection = net.connect("127.0.0.1", port)
-  connection.add("auth {token}\n{command}\n")
-  var reader = streams.LineReader.new(4096), lines = List<Text>()
-  for _ in 0..2 {
+  var lines = List<Text>()
+  {
+    var operator = sign_in(port, [command])
     loop {
-      if not connection.next_line(edit reader) { panic("the control connection was closed") }
-      line = reader.line().utf8_lossy()
-      if line == "ok" { break }
+      line = operator.next_line()
+      if line == "ok" { return lines }
       if line.starts_with("refused") { panic("{command}: {line}") }
       lines.push(line)
     }
+  } catch e {
+    panic("{command}: {e}")
   }
-
-  lines
 }
 
 // Pins one name after another, until that's refused for lack of room. Returns how many it pinned.
 pub fn pin_until_full(port: net.Port, names: [Text], shard_count: Int) -> Int {
-  connection = net.connect("127.0.0.1", port)
-  var reader = streams.LineReader.new(4096)
-  for sent, command in ["auth {token}"] + names.map(name => "pin {name} {shard_count}") {
-    connection.add("{command}\n")
-    if not connection.next_line(edit reader) { panic("the control connection was closed") }
-    reply = reader.line().utf8_lossy()
-    if reply == "refused full" { return sent - 1 }
+  var operator = sign_in(port)
+  for pinned, name in names {
+    operator.send("pin {name} {shard_count}")
+    reply = operator.next_line()
+    if reply == "refused full" { return pinned }
     if reply != "ok" { panic("a pin got {reply}") }
   }
 
   panic("the pins never filled the memory")
 }
 
-fn next_line(connection: net.Conn, edit reader: streams.LineReader) -> Text {
-  if not connection.next_line(edit reader) { panic("the control connection was closed") }
-  reader.line().utf8_lossy()
-}
-
 // Each name has to have that total, or else no counter. Many operators remove them at once.
 pub fn remove_all(port: net.Port, names: [Text], total: Int?) {
-  tasks.each_index(min(names.size, 32), operator => {
-    connection = net.connect("127.0.0.1", port)
-    var reader = streams.LineReader.new(4096)
-    connection.add("auth {token}\n")
-    if next_line(connection, edit reader) != "ok" { panic("the sign-in failed") }
-    for index in operator..names.size by 32 {
-      connection.add("remove {names[index]}\n")
-      expected: List<Text> = match total {
-        some(amount) => ["removed {names[index]} {amount}", "ok"]
-        none => ["refused unknown"]
-      }
-
-      for line in expected {
-        reply = next_line(connection, edit reader)
-        if reply != line { panic("removal {index} got {reply}") }
+  tasks.each_index(min(names.size, 32), first => {
+    var operator = sign_in(port)
+    for index in first..names.size by 32 {
+      operator.send("remove {names[index]}")
+      match total {
+        some(amount) => operator.check_reply(["removed {names[index]} {amount}", "ok"])
+        none => operator.check_reply(["refused unknown"])
       }
     }
   }) catch e {

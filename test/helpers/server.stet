@@ -5,6 +5,8 @@ import net
 import streams
 import tasks
 
+pub const token = "0123456789abcdef"
+
 pub data Machine {
   memory: Setting = "32M",
   cores: Setting = "4",
