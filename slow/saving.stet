@@ -8,7 +8,7 @@ import tasks
 import /test/crashes
 import /test/full_restart
 import /test/helpers/client { add, ask }
-import /test/helpers/load { send_many }
+import /test/helpers/load { Load, send_many }
 import /test/helpers/server { Machine, folder_size, kill, start, stop }
 
 const machine = Machine { memory: "2GB" }
@@ -16,7 +16,7 @@ const machine = Machine { memory: "2GB" }
 // Adds 1 to that many names in turn, with ids of 36 bytes.
 fn add_in_turn(port: net.Port, count: Int, name_count: Int) {
   begun = Clock.monotonic()
-  counted = send_many(port, count, client_count: 256, (socket, number) => {
+  counted = send_many(port, count, Load { clients: 256 }, (socket, number) => {
     add(socket, number.zero_pad(36), "name{number % name_count}") == "counted"
   })
 

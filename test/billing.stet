@@ -5,20 +5,15 @@ import net
 import settings
 import streams
 import tasks
-import ./helpers/client { add, ask, ask_once, connect }
-import ./helpers/load { send_many }
+import ./helpers/client { ask, ask_once, connect }
+import ./helpers/load { Load, keep_adding, send_many }
 import ./helpers/operator { sign_in }
 import ./helpers/server { kill, start, stop }
 
 // Returns their names. Each has a total of 1.
 fn make_counters(port: net.Port, count: Int) -> List<Text> {
   names = List.filled_by(count, number => "n{number}")
-  made = send_many(
-    port,
-    count,
-    (socket, number) => add(socket, number.zero_pad(36), names[number]) == "counted",
-  )
-  if made.size != count { panic("a name was refused") }
+  keep_adding(port, "new", names, count, Load { id_size: 36 })
   names
 }
 
@@ -103,12 +98,7 @@ fn check_an_outage(port: net.Port, folder: Str, outage: Outage) {
 
     // 4 MB of ids set off a checkpoint.
     count = if outage.has_checkpoint { 4500 } else { 1 }
-    counted = send_many(
-      port,
-      count,
-      (socket, number) => add(socket, "{run}-{number}", "o".repeat(1000)) == "counted",
-    )
-    if counted.size != count { panic("an increment was refused") }
+    keep_adding(port, "{run}-", ["o".repeat(1000)], count, Load {})
 
     _ = Exec.signal(running, if outage.is_killed { :kill } else { :term }, group: false)
     end = tasks.limit_waits(20s, () => exec.wait_for_end(running))

@@ -4,6 +4,7 @@ import net
 import settings
 import tasks
 import ./helpers/client { ask, connect }
+import ./helpers/load { Load, keep_adding }
 import ./helpers/operator { operate }
 import ./helpers/server { with_server }
 
@@ -36,28 +37,13 @@ pub fn fill(port: net.Port, name_size: Int) -> List<Text> {
   names
 }
 
-// Adds 1 to each name in turn, at that many increments a second. Each has to be counted.
-fn keep_adding(port: net.Port, id_prefix: Str, names: [Text], rate: Int, seconds: Int) {
-  socket = connect(port)
-  start = Clock.monotonic()
-  for turn in 0..rate * seconds {
-    early = start + turn * 1s / rate - Clock.monotonic()
-    if early > 0s { _ = tasks.sleep(early) }
-    name = names[turn % names.size]
-    reply = ask(socket, "add", "{id_prefix}{turn}", "{name} 1", patience: 30s)
-    if reply[2] != "counted" {
-      panic("with {names.size} names of {name.size} bytes, second {turn / rate} had {reply}")
-    }
-  }
-}
-
 fn busy_names(port: net.Port) -> List<Text> {
   operate(port, "report").filter_map(line => copy (try line.strip_prefix("busy ")).cut(' ').0)
 }
 
 // Makes the first name hot for five seconds.
 fn heat(port: net.Port, names: [Text], rate: Int) {
-  keep_adding(port, "hot", names[..1], rate, seconds: 5)
+  keep_adding(port, "hot", names[..1], 5 * rate, Load { clients: 1, pace: :on_average(rate) })
   _ = tasks.sleep(2s)
   if busy_names(port)[0] != names[0] { panic("the hot name isn't first in the report") }
 }
@@ -65,8 +51,9 @@ fn heat(port: net.Port, names: [Text], rate: Int) {
 // Uses all the names, while an operator asks for reports, and then checks every total. With a
 // `hot_rate`, the first name has that many more increments a second, near the end.
 pub fn check_counting(port: net.Port, names: [Text], rate: Int, seconds: Int, hot_rate: Int = 0) {
+  load = Load { clients: 1, pace: :on_average(rate) }
   _ = tasks.all(
-    () => keep_adding(port, "r", names, rate, seconds),
+    () => keep_adding(port, "r", names, rate * seconds, load),
     () => for _ in 0..seconds / 2 {
       _ = tasks.sleep(2s)
       if busy_names(port).size != 10 { panic("the report lacks busy names") }

@@ -4,7 +4,7 @@ import net
 import settings
 import tasks
 import ./helpers/client { add, ask, connect }
-import ./helpers/load { send_many }
+import ./helpers/load { Load, keep_adding, send_many }
 import ./helpers/operator { operate, pin_until_full }
 import ./helpers/server { Machine, check_exit, folder_size, kill, launch, start, stop, wait_until }
 
@@ -33,20 +33,6 @@ fn fill(port: net.Port, name_size: Int) -> List<Text> {
   names
 }
 
-// Returns the numbers of the increments, every one of which has to be counted.
-fn use_in_turn(port: net.Port, names: [Text], rate: Int, seconds: Int) -> List<Int> {
-  begun = Clock.monotonic()
-  send_many(port, rate * seconds, (socket, turn) => {
-    _ = tasks.sleep(begun + turn * 1s / rate - Clock.monotonic())
-    reply = add(socket, "use{turn}", names[turn % names.size])
-    if reply != "counted" {
-      panic("with {names.size} names, second {turn / rate} had {reply}")
-    }
-
-    true
-  })
-}
-
 // Fills the memory with counters, and then with ids. With `has_pins`, pins take their share too.
 pub fn check_restart_when_full(
   port: net.Port,
@@ -60,7 +46,7 @@ pub fn check_restart_when_full(
   first = start(port, ["--data", folder, "--id-window", "1s"], machine)
   names = fill(port, name_size)
   pin_count = if has_pins { pin_until_full(port, names, 8) } else { 0 }
-  used = use_in_turn(port, names, rate, seconds)
+  keep_adding(port, "use", names, rate * seconds, Load { pace: :on_average(rate) })
   kill(first)
 
   options: List<Text> = ["--data", folder, "--id-window", "1h"]
@@ -79,7 +65,8 @@ pub fn check_restart_when_full(
   check_exit(launch(port, options, Machine { memory: "30MB" }), 1)
 
   var totals = List.filled(names.size, 1)
-  for turn in used + kept { totals[turn % names.size] += 1 }
+  for turn in 0..rate * seconds { totals[turn % names.size] += 1 }
+  for turn in kept { totals[turn % names.size] += 1 }
   third = start(port, options, Machine { ..machine, cores: "16" })
   right = send_many(
     port,
@@ -130,11 +117,7 @@ fn check_room_while_saving(port: net.Port) {
   names = fill(port, 1024)
   _ = pin_until_full(port, names, 8)
   for round in 0..2 {
-    counted = send_many(port, 20_000, (socket, turn) => {
-      add(socket, (2 * turn + round).zero_pad(128), names[turn % names.size]) == "counted"
-    })
-
-    if counted.size < 20_000 { panic("an increment was refused in round {round}") }
+    keep_adding(port, "{round}-", names, 20_000, Load { id_size: 128 })
     kill(running)
     running = start(port, options, Machine { memory: "20MB", cores: "64" })
   }

@@ -3,7 +3,7 @@ import io
 import net
 import settings
 import ./helpers/client { add, ask, connect }
-import ./helpers/load { send_many }
+import ./helpers/load { Load, send_many }
 import ./helpers/operator { operate }
 import ./helpers/server { Machine, start, stop }
 
@@ -18,7 +18,7 @@ fn check_first_requests(port: net.Port) {
   _ = send_many(
     port,
     500,
-    client_count: 500,
+    Load { clients: 500 },
     (client, number) => add(client, number.zero_pad(36), "a") == "counted",
   )
   if ask(socket, "get", "h", "a")[2] != "501" { panic("a client wasn't counted") }
@@ -44,7 +44,7 @@ fn capacity(port: net.Port, machine: Machine, is_saving: Bool) -> Int {
   made = send_many(
     port,
     1_000_000,
-    client_count: 128,
+    Load { clients: 128 },
     (socket, number) => add(socket, "new-{number}", number.zero_pad(200)) == "counted",
   )
   if add(connect(port), "last", "a") != "counted" { panic("the names took the increments' room") }

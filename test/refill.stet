@@ -4,7 +4,8 @@ import net
 import settings
 import tasks
 import ./removal { fill_up }
-import ./helpers/client { add, connect, name_of }
+import ./helpers/client { name_of }
+import ./helpers/load { Load, keep_adding, offer }
 import ./helpers/operator { remove_all }
 import ./helpers/server { Machine, kill, start, stop }
 
@@ -21,37 +22,18 @@ pub data Trial {
   restart: Restart,
 }
 
-// Sends that many increments at that rate, without making up for a stall. Returns the numbers of
-// those that were refused.
-fn send_at(port: net.Port, rate: Int, count: Int, name: concurrent fn(Int) -> Text) -> List<Int> {
-  prefix = "{Random.below(1 << 60)}-"
-  tasks
-    .map_index(8, client => {
-      socket = connect(port)
-      var refused = List<Int>(), due = Clock.monotonic() + client * 1s / rate
-      for number in client..count by 8 {
-        if tasks.sleep(due - Clock.monotonic()) is not :woke { break }
-        reply = tasks.uncanceled(1m, () => add(socket, name_of(prefix, number, 36), name(number)))
-        if reply != "counted" { refused.push(number) }
-        due = max(due + 8s / rate, Clock.monotonic() - 20ms)
-      }
-
-      refused
-    })
-    .flatten()
-}
+fn steady(rate: Int) -> Load { Load { clients: 8, pace: :at_most(rate), id_size: 36 } }
 
 fn keep_using(port: net.Port, name: Str, rate: Int, time: Duration) {
-  if not send_at(port, rate, time.ms() * rate / 1000, _ => copy name).is_empty() {
-    panic("an increment was refused")
-  }
+  keep_adding(port, "{Random.below(1 << 60)}-", [name], time.ms() * rate / 1000, steady(rate))
 }
 
 // Offers each name up to three times, and returns how many were accepted.
-fn offer(port: net.Port, trial: Trial, count: Int) -> Int {
+fn offer_new_names(port: net.Port, trial: Trial, count: Int) -> Int {
   var left = List.filled_by(count, number => name_of("b", number, trial.name_size))
-  for _ in 0..3 {
-    left = send_at(port, 2 * trial.rate, left.size, index => left[index]).map(index => left[index])
+  for round in 0..3 {
+    accepted = Set.of(offer(port, "new{round}-", left, steady(2 * trial.rate)))
+    left.retain(name => not accepted.has(name))
     if left.is_empty() { break }
     _ = tasks.sleep(trial.window + 2s)
   }
@@ -67,7 +49,7 @@ pub fn check_refill(port: net.Port, trial: Trial) {
   remove_all(port, names[..removed], total: 1)
 
   hot = names[removed]
-  _ = send_at(port, 3 * trial.rate, trial.burst_size, _ => hot)
+  _ = offer(port, "burst", List.filled(trial.burst_size, hot), steady(3 * trial.rate))
   keep_using(port, hot, trial.rate, trial.window + 2s)
   if trial.restart is not :no_restart {
     if trial.restart is :after_kill { kill(running) } else { stop(running) }
@@ -76,7 +58,7 @@ pub fn check_refill(port: net.Port, trial: Trial) {
 
   keep_using(port, hot, trial.rate, trial.window + 2s)
   accepted = tasks.cancel_when(
-    () => offer(port, trial, removed),
+    () => offer_new_names(port, trial, removed),
     () => keep_using(port, hot, trial.rate, 1h),
   )
   Log.line(

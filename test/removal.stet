@@ -4,30 +4,17 @@ import net
 import settings
 import tasks
 import ./helpers/client { add, ask, connect, name_of }
-import ./helpers/load { send_many }
+import ./helpers/load { Load, keep_adding, offer, send_many }
 import ./helpers/operator { operate, remove_all }
 import ./helpers/server { Machine, folder_size, kill, start, stop, wait_until }
 
 // Makes names at that rate until they're refused, each with a total of 1.
 fn fill(port: net.Port, prefix: Str, name_size: Int, rate: Int) -> List<Text> {
-  tasks
-    .map_index(8, client => {
-      socket = connect(port)
-      var made = List<Text>(), due = Clock.monotonic() + client * 1s / rate
-      for number in client..1_000_000 by 8 {
-        _ = tasks.sleep(due - Clock.monotonic())
-        name = name_of(prefix, number, name_size)
-        if add(socket, "{prefix}{number}", name) != "counted" { break }
-        made.push(name)
+  made = send_many(port, 1_000_000, Load { clients: 8, pace: :at_most(rate) }, (socket, number) => {
+    add(socket, "{prefix}{number}", name_of(prefix, number, name_size)) == "counted"
+  })
 
-        // A stall isn't made up for. That would pass the rate, and the extra ids would take the
-        // names' room.
-        due = max(due + 8s / rate, Clock.monotonic() - 20ms)
-      }
-
-      made
-    })
-    .flatten()
+  made.map(number => name_of(prefix, number, name_size))
 }
 
 // Fills the server again each time that the ids have expired, until it takes under `few` more.
@@ -39,22 +26,6 @@ pub fn fill_up(port: net.Port, name_size: Int, window: Duration, few: Int) -> Li
     _ = tasks.sleep(window + 2s)
     if made.size < few { return names }
   }
-}
-
-// Returns the names that were accepted, each with a total of 1.
-fn offer(port: net.Port, round: Int, names: [Text]) -> List<Text> {
-  tasks
-    .map_index(8, client => {
-      socket = connect(port)
-      var made = List<Text>()
-      for index in client..names.size by 8 {
-        name = names[index]
-        if add(socket, "{round}-{index}", name) == "counted" { made.push(name) }
-      }
-
-      made
-    })
-    .flatten()
 }
 
 fn check_totals(port: net.Port, names: [Text]) {
@@ -103,7 +74,7 @@ pub fn check_turnover(port: net.Port, machine: Machine, name_size: Int, rounds: 
 
     // A name whose table would have to double may be refused, while others still fit.
     offered = List.filled_by(2 * removed.size, number => name_of("b{round}-", number, name_size))
-    made = offer(port, round, offered)
+    made = offer(port, "{round}-", offered, Load { clients: 8 })
     check_replaced(removed, made)
     names = kept + made
   }
@@ -123,7 +94,8 @@ pub fn check_turnover(port: net.Port, machine: Machine, name_size: Int, rounds: 
 fn check_shrinking(port: net.Port) {
   options: List<Text> = ["--data", "shrunk", "--id-window", "1ms"]
   first = start(port, options, Machine { memory: "256M" })
-  names = offer(port, 0, List.filled_by(20_000, number => name_of("a", number, 1024)))
+  names = List.filled_by(20_000, number => name_of("a", number, 1024))
+  keep_adding(port, "r", names, names.size, Load { clients: 8 })
   remove_all(port, names[..16_000], total: 1)
   wait_until("a small folder", () => folder_size("shrunk") < 12_000_000)
   kill(first)
