@@ -6,6 +6,8 @@ import net
 import settings
 import tasks
 import /test/crowd
+import /test/helpers/filling { fill }
+import /test/helpers/load { Load }
 import /test/helpers/server { with_server }
 
 const seconds = 180
@@ -14,7 +16,7 @@ fn check_crowd(port: net.Port, memory: Setting, name_size: Int, rate: Int) {
   with_server(
     port,
     ["--id-window", "1s"],
-    () => crowd.check_counting(port, crowd.fill(port, name_size), rate, seconds),
+    () => crowd.check_counting(port, fill(port, name_size, Load { clients: 1 }), rate, seconds),
     memory,
   )
 }

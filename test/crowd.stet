@@ -4,38 +4,10 @@ import net
 import settings
 import tasks
 import ./helpers/client { ask, connect }
+import ./helpers/filling { fill }
 import ./helpers/load { Load, keep_adding }
 import ./helpers/operator { operate }
 import ./helpers/server { with_server }
-
-fn add_names_until_full(port: net.Port, edit names: List<Text>, name_size: Int) {
-  socket = connect(port)
-  loop {
-    name = names.size.zero_pad(name_size)
-    reply = ask(socket, "add", "new{names.size}", "{name} 1", patience: 30s)
-    if reply[2] == "full" { return }
-    if reply[2] != "counted" { panic("a new name got {reply}") }
-    names.push(name)
-  }
-}
-
-// Makes about as many counters as the server will ever accept, and returns their names. Each has a
-// total of 1. The first refusal comes early, since the new names' ids take room for a while too.
-pub fn fill(port: net.Port, name_size: Int) -> List<Text> {
-  var names = List<Text>()
-  loop {
-    before = names.size
-    add_names_until_full(port, edit names, name_size)
-    if names.size - before <= before / 20 { break }
-    _ = tasks.sleep(2s)
-  }
-
-  if names.size < 3000 {
-    panic("only {names.size} names of {name_size} bytes were accepted")
-  }
-
-  names
-}
 
 fn busy_names(port: net.Port) -> List<Text> {
   operate(port, "report").filter_map(line => copy (try line.strip_prefix("busy ")).cut(' ').0)
@@ -77,7 +49,13 @@ pub fn check_a_hot_name_in_a_crowd(port: net.Port, seconds: Int) {
   with_server(
     port,
     ["--id-window", "1s", "--split-rate", "100", "--cool-down", "2s"],
-    () => check_counting(port, fill(port, 20), rate: 4000, seconds, hot_rate: 1000),
+    () => check_counting(
+      port,
+      fill(port, 20, Load { clients: 1 }),
+      rate: 4000,
+      seconds,
+      hot_rate: 1000,
+    ),
     memory: "40MB",
   )
 }
@@ -88,7 +66,7 @@ fn main() {
   // Every name is used each second. The window is so short that ids take almost no room.
   for name_size in [1024, 200] {
     with_server(port, ["--id-window", "1ms"], () => {
-      names = fill(port, name_size)
+      names = fill(port, name_size, Load { clients: 1 })
       check_counting(port, names, rate: names.size, seconds: 3)
     })
   }

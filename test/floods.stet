@@ -3,9 +3,9 @@
 import net
 import settings
 import tasks
-import ./removal { fill_up }
 import ./helpers/client { add, connect, name_of }
-import ./helpers/load { send_many }
+import ./helpers/filling { fill }
+import ./helpers/load { send_many, steady }
 import ./helpers/server { Machine, start, stop }
 
 // Filling ends with a round that adds under `few_names`.
@@ -33,7 +33,7 @@ fn capacity(port: net.Port, trial: Trial, flood_sizes: [Int], name_size: Int) ->
   }
 
   if add(connect(port), "q", "short") != "counted" { panic("a short name was refused") }
-  names = fill_up(port, name_size, trial.window, trial.few_names)
+  names = fill(port, name_size, steady(8000), trial.window + 2s, trial.few_names)
   stop(running)
   names.size
 }

@@ -4,34 +4,10 @@ import net
 import settings
 import tasks
 import ./helpers/client { add, ask, connect }
+import ./helpers/filling { fill }
 import ./helpers/load { Load, keep_adding, send_many }
 import ./helpers/operator { operate, pin_until_full }
 import ./helpers/server { Machine, check_exit, folder_size, kill, launch, start, stop, wait_until }
-
-// Makes about as many counters as the server will ever accept, each with a total of 1.
-fn fill(port: net.Port, name_size: Int) -> List<Text> {
-  var names = List<Text>()
-  for round in 0..9 {
-    made = send_many(
-      port,
-      1_000_000,
-      (socket, number) => add(
-        socket,
-        "new{round}-{number}",
-        (10 * number + round).zero_pad(name_size),
-      ) == "counted",
-    )
-    names.append(made.map(number => (10 * number + round).zero_pad(name_size)))
-    _ = tasks.sleep(2s)
-    if made.size <= names.size / 20 { break }
-  }
-
-  if names.size < 3000 {
-    panic("only {names.size} names of {name_size} bytes were accepted")
-  }
-
-  names
-}
 
 // Fills the memory with counters, and then with ids. With `has_pins`, pins take their share too.
 pub fn check_restart_when_full(

@@ -3,11 +3,13 @@
 import net
 import settings
 import tasks
-import ./removal { fill_up }
 import ./helpers/client { name_of }
-import ./helpers/load { Load, keep_adding, offer }
+import ./helpers/filling { fill }
+import ./helpers/load { keep_adding, offer, steady }
 import ./helpers/operator { remove_all }
 import ./helpers/server { Machine, kill, start, stop }
+
+const id_size = 36
 
 pub type Restart = no_restart | after_stop | after_kill
 
@@ -22,17 +24,21 @@ pub data Trial {
   restart: Restart,
 }
 
-fn steady(rate: Int) -> Load { Load { clients: 8, pace: :at_most(rate), id_size: 36 } }
-
 fn keep_using(port: net.Port, name: Str, rate: Int, time: Duration) {
-  keep_adding(port, "{Random.below(1 << 60)}-", [name], time.ms() * rate / 1000, steady(rate))
+  keep_adding(
+    port,
+    "{Random.below(1 << 60)}-",
+    [name],
+    time.ms() * rate / 1000,
+    steady(rate, id_size),
+  )
 }
 
 // Offers each name up to three times, and returns how many were accepted.
 fn offer_new_names(port: net.Port, trial: Trial, count: Int) -> Int {
   var left = List.filled_by(count, number => name_of("b", number, trial.name_size))
   for round in 0..3 {
-    accepted = Set.of(offer(port, "new{round}-", left, steady(2 * trial.rate)))
+    accepted = Set.of(offer(port, "new{round}-", left, steady(2 * trial.rate, id_size)))
     left.retain(name => not accepted.has(name))
     if left.is_empty() { break }
     _ = tasks.sleep(trial.window + 2s)
@@ -44,12 +50,12 @@ fn offer_new_names(port: net.Port, trial: Trial, count: Int) -> Int {
 pub fn check_refill(port: net.Port, trial: Trial) {
   options: List<Text> = ["--data", "refill-{port}", "--id-window", "{trial.window}"]
   var running = start(port, options, trial.machine)
-  names = fill_up(port, trial.name_size, trial.window, trial.few_names)
+  names = fill(port, trial.name_size, steady(8000), trial.window + 2s, trial.few_names)
   removed = names.size * trial.removed_percent / 100
   remove_all(port, names[..removed], total: 1)
 
   hot = names[removed]
-  _ = offer(port, "burst", List.filled(trial.burst_size, hot), steady(3 * trial.rate))
+  _ = offer(port, "burst", List.filled(trial.burst_size, hot), steady(3 * trial.rate, id_size))
   keep_using(port, hot, trial.rate, trial.window + 2s)
   if trial.restart is not :no_restart {
     if trial.restart is :after_kill { kill(running) } else { stop(running) }

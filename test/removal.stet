@@ -4,29 +4,10 @@ import net
 import settings
 import tasks
 import ./helpers/client { add, ask, connect, name_of }
-import ./helpers/load { Load, keep_adding, offer, send_many }
+import ./helpers/filling { make_names }
+import ./helpers/load { Load, keep_adding, offer, send_many, steady }
 import ./helpers/operator { operate, remove_all }
 import ./helpers/server { Machine, folder_size, kill, start, stop, wait_until }
-
-// Makes names at that rate until they're refused, each with a total of 1.
-fn fill(port: net.Port, prefix: Str, name_size: Int, rate: Int) -> List<Text> {
-  made = send_many(port, 1_000_000, Load { clients: 8, pace: :at_most(rate) }, (socket, number) => {
-    add(socket, "{prefix}{number}", name_of(prefix, number, name_size)) == "counted"
-  })
-
-  made.map(number => name_of(prefix, number, name_size))
-}
-
-// Fills the server again each time that the ids have expired, until it takes under `few` more.
-pub fn fill_up(port: net.Port, name_size: Int, window: Duration, few: Int) -> List<Text> {
-  var names = List<Text>()
-  loop {
-    made = fill(port, "a{names.size}-", name_size, rate: 8000)
-    names.extend(made)
-    _ = tasks.sleep(window + 2s)
-    if made.size < few { return names }
-  }
-}
 
 fn check_totals(port: net.Port, names: [Text]) {
   right = send_many(
@@ -45,10 +26,10 @@ fn check_replaced(removed: [Text], made: [Text]) {
 pub fn check_replacing_all(port: net.Port, machine: Machine) {
   options: List<Text> = ["--data", "all", "--id-window", "1s"]
   first = start(port, options, machine)
-  removed = fill(port, "a", name_size: 20, rate: 4000)
+  removed = make_names(port, "a", name_size: 20, steady(4000))
   remove_all(port, removed, total: 1)
   _ = tasks.sleep(5s)
-  made = fill(port, "b", name_size: 20, rate: 4000)
+  made = make_names(port, "b", name_size: 20, steady(4000))
   check_replaced(removed, made)
   kill(first)
 
@@ -63,7 +44,7 @@ pub fn check_replacing_all(port: net.Port, machine: Machine) {
 pub fn check_turnover(port: net.Port, machine: Machine, name_size: Int, rounds: Int) {
   options: List<Text> = ["--data", "turnover-{name_size}", "--id-window", "1ms"]
   first = start(port, options, machine)
-  var names = fill(port, "a", name_size, rate: 8000)
+  var names = make_names(port, "a", name_size, steady(8000))
   for round in 0..rounds {
     var removed = List<Text>(), kept = List<Text>()
     for index, name in names {

@@ -12,6 +12,10 @@ pub type Pace =
 // Each client waits for a reply before it sends again. Ids are padded to `id_size`.
 pub data Load { clients: Int = 32, pace: Pace = :flat_out, id_size: Int = 0 }
 
+pub fn steady(rate: Int, id_size: Int = 0) -> Load {
+  Load { clients: 8, pace: :at_most(rate), id_size }
+}
+
 fn Pace.time_for(self, requests: Int) -> Duration {
   match self {
     :flat_out => 0s
