@@ -89,26 +89,6 @@ pub fn check_kills_under_load(port: net.Port, folder: Str, increments_each: Int)
   }
 }
 
-fn check_splits_and_merges(port: net.Port) {
-  running = start(port, ["--data", "hot", "--split-rate", "20", "--cool-down", "1s"])
-  socket = connect(port)
-  var total = 0
-  wait_until("a split", () => {
-    for _ in 0..50 {
-      total += 1
-      _ = ask(socket, "add", "s{total}", "sale 1")
-    }
-
-    ask(socket, "get", "hot{total}", "sale")[2..4].join(" ") == "{total} split"
-  })
-
-  wait_until(
-    "a merge",
-    () => ask(socket, "get", "cool", "sale")[2..].join(" ") == "{total} whole 1",
-  )
-  stop(running)
-}
-
 fn check_a_thousand_totals(socket: net.Socket) {
   for number in 0..1000 {
     if ask(socket, "get", "g{number}", "n{number.zero_pad(3)}")[2] != "1" {
@@ -163,7 +143,6 @@ fn check_a_full_disk(port: net.Port) {
 fn main() {
   port = settings.port("PORT") else panic("PORT isn't set")
   check_kills_under_load(port, "kills", increments_each: 3000)
-  check_splits_and_merges(port)
   check_damage(port)
   check_a_full_disk(port)
 }

@@ -158,7 +158,15 @@ fn main() {
     ["--max-shards", "64", "--id-window", "1h"],
     () => check_totals_while_resizing(port),
   )
-  with_server(port, ["--split-rate", "20", "--cool-down", "1s"], () => check_rebalancing(port))
+
+  for saving in [List<Text>(), ["--data", "hot"]] {
+    with_server(
+      port,
+      saving + ["--split-rate", "20", "--cool-down", "1s"],
+      () => check_rebalancing(port),
+    )
+  }
+
   with_server(port, ["--id-window", "1h"], () => check_full_memory(port))
   with_server(port, ["--id-window", "15s"], () => check_recovery_from_a_flood(port))
   with_server(
