@@ -3,12 +3,11 @@ import exec
 import io
 import net
 import settings
-import streams
 import tasks
 import ./helpers/client { ask, ask_once, connect }
 import ./helpers/load { Load, keep_adding, send_many }
 import ./helpers/operator { sign_in }
-import ./helpers/server { kill, start, stop }
+import ./helpers/server { kill, read_pipe, start, stop }
 
 // Returns their names. Each has a total of 1.
 fn make_counters(port: net.Port, count: Int) -> List<Text> {
@@ -26,13 +25,6 @@ fn try_removing(port: net.Port, names: [Text]) {
       if tasks.limit_waits(1s, () => operator.next_line()).starts_with("refused") { return }
     }
   } catch _ {}  // The server may be killed at any point.
-}
-
-// Returns what the pipe holds of a server that has ended.
-fn read_pipe(pipe: net.Conn) -> Text {
-  var reader = streams.LineReader.new(4096), log = ""
-  while pipe.next_line(edit reader) { log.add("{reader.line().utf8_lossy()}\n") }
-  log
 }
 
 // Restarts the server. Each name has to read 1, or else have that total in the log.

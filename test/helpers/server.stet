@@ -90,3 +90,10 @@ pub fn wait_until(what: Str, is_done: fn() -> Bool) {
 pub fn folder_size(folder: Path) -> Int {
   io.list(folder).sum(entry => entry.stat.size) catch e { panic("{e}") }
 }
+
+// Returns all that a server writes to the pipe, once it has ended.
+pub fn read_pipe(pipe: net.Conn) -> Text {
+  var reader = streams.LineReader.new(4096), log = ""
+  while pipe.next_line(edit reader) { log.add("{reader.line().utf8_lossy()}\n") }
+  log
+}
