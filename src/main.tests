@@ -173,6 +173,14 @@ test "a bad request is refused, and any other datagram is ignored" {
   })
 }
 
+test "a datagram can have 2,048 bytes, and no more" {
+  with_server(() => {
+    expect send("add r1 a 1".pad_end(2048)) == "ok r1 counted\n"
+    expect send("add r2 a 1".pad_end(2049)) == ""
+    expect send("get g a") == "total g 1 whole 1\n"
+  })
+}
+
 test "a pin splits or merges a counter, and that's logged" {
   with_server(() => {
     since = checkpoint()
@@ -323,6 +331,17 @@ test "the longest name is logged whole when it's removed" {
   })
 }
 
+test "a removal's line escapes quotes and backslashes, and names the operator who signed in" {
+  other_token = "fedcba9876543210"
+  name = `a"b\c`
+  with_settings(["OPERATORS=ann:{token},ops2:{other_token}"], () => {
+    since = checkpoint()
+    expect send("add r1 {name} 3") == "ok r1 counted\n"
+    expect control("auth {other_token}\nremove {name}\n") == "ok\nremoved {name} 3\nok\n"
+    expect since.was_logged(`remove name="a\x22b\x5cc" total=3 operator="ops2" bill="`)
+  })
+}
+
 test "a removal frees a place in a full server at once" {
   with_settings(["OPERATORS=ann:{token}"], max_counters: 2, () => {
     expect send("add r1 a 0") == "ok r1 counted\n" and send("add r2 b 1") == "ok r2 counted\n"
@@ -399,6 +418,25 @@ test "nothing that's sent or logged depends on the token" {
       == "ok\nok\nok\nsplits 0\nmerges 0\nok\n"
     expect control("auth {secret}\nauth {secret}\n") == "ok\nrefused malformed\n"
     expect not since.log_lines().any(line => line.contains(secret[..8]))
+  })
+}
+
+test "an operator is disconnected after a minute's silence, and not sooner" {
+  with_server(() => {
+    for operator in ["silent", "active"] {
+      connect_to(operator, 9000)
+      expect write_bytes(operator, "auth {token}\n", 100ms).bytes().utf8_lossy() == "ok\n"
+    }
+
+    wait(50s)
+    expect write_bytes("active", "unpin a\n", 100ms).bytes().utf8_lossy() == "ok\n"
+    for (patience, is_closed) in [(9s, false), (2s, true)] {
+      heard = write_bytes("silent", "", patience)
+      expect heard.bytes().is_empty() and heard.is_closed() == is_closed
+    }
+
+    wait(10s)
+    expect write_bytes("active", "unpin a\n", 100ms).bytes().utf8_lossy() == "ok\n"
   })
 }
 

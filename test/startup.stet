@@ -1,10 +1,12 @@
-// Starts the built server where it lacks a port.
+// Starts the built server where it lacks a port, with bad options, and on ports that the system
+// chooses.
+import io
 import net
 import settings
 import tasks
-import ./helpers/client { ask, ask_once, connect }
-import ./helpers/operator { sign_in }
-import ./helpers/server { check_exit, launch, start, stop }
+import ./helpers/client { add, ask, ask_once, connect }
+import ./helpers/operator { operate, sign_in }
+import ./helpers/server { check_exit, launch, start, stop, wait_for_ports }
 
 // Returns once it's canceled.
 fn add_in_vain(port: net.Port) {
@@ -40,7 +42,34 @@ fn check_untouched(port: net.Port, folder: Str) {
   stop(running)
 }
 
+fn port_after(prefix: Str, line: Str) -> net.Port {
+  number = line.strip_prefix(prefix)?.to_int() else panic("the server printed {line}")
+  net.Port.of(number) else panic("{number} isn't a port")
+}
+
+fn check_chosen_ports() {
+  running = launch(0, [])
+  lines = wait_for_ports(running)
+  socket = connect(port_after("counting on 127.0.0.1:", lines[0]))
+  if add(socket, "r1", "a") != "counted" { panic("an increment was refused") }
+  _ = operate(port_after("control on 127.0.0.1:", lines[1]), "pin a 2")
+  stop(running)
+}
+
+fn check_bad_option(option: Text, value: Text) {
+  check_exit(launch(0, ["--data", "unmade", option, value], log: :file("log", :truncate)), 2)
+  if not io.read("log").cut('\n').0.contains(option) { panic("the refusal doesn't name {option}") }
+  if io.exists("unmade") { panic("a start with a bad {option} made its folder") }
+}
+
 fn main() {
+  check_chosen_ports()
+  check_bad_option("--max-shards", "0")
+  check_bad_option("--max-shards", "65")
+  check_bad_option("--split-rate", "0")
+  check_bad_option("--id-window", "0s")
+  check_bad_option("--cool-down", "0s")
+
   port = settings.port("PORT") else panic("PORT isn't set")
   _control = net.listen("127.0.0.1", port + 1)
   check_refused_starts(port + 1, "no-control", add_in_vain)

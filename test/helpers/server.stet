@@ -40,6 +40,16 @@ pub fn launch(
   server
 }
 
+// Returns the line that it prints for each of its two ports.
+pub fn wait_for_ports(server: exec.Child) -> List<Text> {
+  output = Exec.stream(server, :output) else panic("the server has no output")
+  var reader = streams.LineReader.new(4096)
+  List.filled_by(2, _ => {
+    if not output.next_line(edit reader) { panic("the server didn't start") }
+    reader.line().utf8_lossy()
+  })
+}
+
 pub fn start(
   port: net.Port,
   options: [Text],
@@ -47,14 +57,7 @@ pub fn start(
   log: exec.Stdio = :inherit,
 ) -> exec.Child {
   server = launch(port, options, machine, log)
-
-  // It prints a line for each of its two ports.
-  output = Exec.stream(server, :output) else panic("the server has no output")
-  var reader = streams.LineReader.new(4096)
-  for _ in 0..2 {
-    if not output.next_line(edit reader) { panic("the server didn't start") }
-  }
-
+  _ = wait_for_ports(server)
   server
 }
 
