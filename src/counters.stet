@@ -8,6 +8,7 @@ part panic_proofs, snapshots, storage_proofs
 import cores
 import serving
 import server/config
+import ./memory_budget { Budget, Need }
 import ./protocol { Increment, Outcome, Reading }
 import ./receipt_queue { Receipt }
 import ./shards { Counter, Shard, ShardCount }
@@ -15,33 +16,13 @@ import ./stripes { Bill, Route, Stripe, Stripes, stripe_count }
 import ./traffic { Busy, Traffic }
 import ./vacancies { Room }
 
-// Counters stay until they're removed, so they stop well short of the memory limit. If they could
-// fill it, there would be no room for request ids, and every increment would be refused.
-pub const max_memory_percent_for_new_names = 50
-
-// A pin may last for good too, and a split is no use if it leaves no room for increments, which are
-// refused at 70%.
-const max_memory_percent_for_resizes = 60
-
-// A name that takes a removed counter's room needs little or no more memory. One whose table might
-// double stops sooner, so that the tables can't use up the others' margin. These two limits leave
-// out the ids, which only hold the room that's kept for them anyway.
-const max_memory_percent_for_vacancies = 60
-const max_memory_percent_for_vacancies_in_full_tables = 55
-
-// With the ids, such names still stop before increments do.
-const max_memory_percent_for_vacancies_with_ids = 65
-
-// Memory that something else needs now and then, in pages of 4 KB. The limits above allow for it.
-type ReservedPages = Int where 0 <= it <= 1_000_000
-
 // Knows which stripes to use. The counters themselves are behind the Stripes port.
 pub type Counters {
   hasher: cores.Stripes,
   ceiling: ShardCount,
   id_window: Duration,
   max_counters: Size,
-  reserved_pages: ReservedPages,
+  pub readonly budget: Budget,
 } where hasher.n == stripe_count
 
 type StripeIndex = Int where 0 <= it < stripe_count
@@ -50,15 +31,9 @@ pub fn Counters.new(
   ceiling: ShardCount,
   id_window: Duration,
   max_counters: Size,
-  reserved_pages: ReservedPages = 0,
+  budget: Budget = Budget.new(is_saving: false),
 ) -> Counters {
-  Counters {
-    hasher: cores.Stripes.new(stripe_count),
-    ceiling,
-    id_window,
-    max_counters,
-    reserved_pages,
-  }
+  Counters { hasher: cores.Stripes.new(stripe_count), ceiling, id_window, max_counters, budget }
 }
 
 fn Counters.stripe_of(self, key: Str) -> StripeIndex {
@@ -163,31 +138,26 @@ fn Counters.try_admit(self, row: [StripeIndex], name: Str) -> Bool {
 
 // The caller has to hold the new name's home stripe and the first.
 fn Counters.has_memory_for(self, home: StripeIndex, name: Str) -> Bool {
-  claim result or serving.lasts_past(50, @reserved_pages) returned true
+  claim result or serving.lasts_past(50, @budget.reserved_pages) returned true
 
   // Only a name that fits in what removals have left is accepted past half. None is past 60%
   // without the ids, or past 65% with them.
   claim if result {
-    serving.lasts_past(50, @reserved_pages) returned false
+    serving.lasts_past(50, @budget.reserved_pages) returned false
       or (last Stripes.vacancies(0) returned left
         and left.fits(name)
-        and serving.lasts_past(65, @reserved_pages) returned false
+        and serving.lasts_past(65, @budget.reserved_pages) returned false
         and last Stripes.pages_of_ids returned id_pages
         and last serving.lasts_past(percent, pages) returned false
         and percent <= 60
-        and pages == @reserved_pages - id_pages)
+        and pages == @budget.reserved_pages - id_pages)
   }
 
-  if not serving.lasts_past(max_memory_percent_for_new_names, @reserved_pages) { return true }
+  if @budget.allows(:new_name) { return true }
   if not Stripes.vacancies(0).fits(name) { return false }
-  if serving.lasts_past(max_memory_percent_for_vacancies_with_ids, @reserved_pages) { return false }
-  percent = if Stripes.might_double(home) {
-    max_memory_percent_for_vacancies_in_full_tables
-  } else {
-    max_memory_percent_for_vacancies
-  }
-
-  not serving.lasts_past(percent, @reserved_pages - Stripes.pages_of_ids(0))
+  if not @budget.allows(:refill_beside_ids) { return false }
+  need: Need = if Stripes.might_double(home) { :refill_in_full_table } else { :refill }
+  @budget.allows(need, -Stripes.pages_of_ids(0))
 }
 
 // How many times the amount has gone into a total, by one shard or by the whole counter.
@@ -249,7 +219,7 @@ pub fn Counters.add(self, increment: Increment, core: Size) -> Outcome {
       or Counters.try_admit(self, _, increment.name) returned false
   }
 
-  if not config.has_memory_for_growth() {
+  if not memory_budget.allows_increment() {
     // No id is forgotten early to make room, so a resend can still be acknowledged.
     now = Clock.monotonic()
     return Stripes.recall(@stripe_of(increment.id), increment, now) else :refused(:full)
@@ -346,7 +316,7 @@ pub fn Counters.resize(self, name: Str, count: Int, cause: Cause) -> Change fail
       and last Stripes.route(0, name) returned was
       and if stored.shards.size > found.shards.size or (cause is :pin and was == Route {}) {
         last Stripes.pages_to_grow(_, name, _) returned pages
-          and serving.lasts_past(60, pages + @reserved_pages) returned false
+          and serving.lasts_past(60, pages + @budget.reserved_pages) returned false
       }
   }
 
@@ -378,7 +348,7 @@ pub fn Counters.resize(self, name: Str, count: Int, cause: Cause) -> Change fail
     // Even a pin of one shard takes memory, for a route in every stripe.
     if count > from or (cause is :pin and route == Route {}) {
       pages = Stripes.pages_to_grow(0, name, max(count - from, 0))
-      if serving.lasts_past(max_memory_percent_for_resizes, pages + @reserved_pages) { fail :full }
+      if not @budget.allows(:split_or_pin, pages) { fail :full }
     }
 
     if not @try_admit(row, name) { fail :full }

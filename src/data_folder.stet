@@ -7,11 +7,10 @@ import bytes { Bytes }
 import error
 import io
 import runtime
-import serving
 import tasks
 import server/wal { Wal }
-import ./core_budget
 import ./counters { CounterState, Counters, Snapshot }
+import ./memory_budget { Budget, Need, RoomForCores }
 import ./peak { Peak }
 import ./receipt_queue { Receipt }
 import ./saves { Saves }
@@ -36,18 +35,7 @@ const many_ids = 10_000
 // memory that's in use.
 const many_removed_bytes = 1_000_000
 
-// What may be restored under a lower memory limit than the last. Counters and pins have to leave
-// room for increments, as pins do in a running server. Ids expire, so they only have to leave room
-// to work.
-const max_memory_percent_for_counters = 60
-const max_memory_percent_with_ids = 75
-
-// The log's buffers take over 3 MB during a checkpoint. This is in pages of 4 KB.
-pub const reserved_pages = 1000
-
-// More cores than the data was saved with might not leave that room.
-const max_memory_percent_for_cores = 62
-const max_memory_percent_for_cores_with_ids = 85
+const budget = Budget.new(is_saving: true)
 
 data SavedId { id: Str, name: Str, amount: u64, expires: Duration }
 
@@ -67,12 +55,10 @@ data Record is Bytes {
 data LastRun { run_time: Duration = 0s, memory_limit: Int? = none }
 
 // What fitted a limit once is never refused under it, though it may not take quite the same room.
-fn LastRun.had_more_memory(self) -> Bool {
-  runtime.read(:memory_limit) is some(limit) and limit < (@memory_limit else Int.max_value())
-}
-
-fn refuse_if_memory_is_past(percent: Int, more_pages: Int = 0) {
-  if serving.lasts_past(percent, more_pages) {
+fn LastRun.refuse_unless_it_fits(self, need: Need) {
+  limit = runtime.read(:memory_limit) else return
+  had_more_memory = limit < (@memory_limit else Int.max_value())
+  if had_more_memory and not budget.allows(need) {
     refuse("the saved data doesn't fit the memory limit")
   }
 }
@@ -128,7 +114,7 @@ fn restore_counters(path: Path, counters: Counters) -> LastRun {
 
     // This goes by the record's own limit. Under that, counters that were removed later may seem
     // to take too much, since the runtime is slow to notice what has been freed.
-    if last.had_more_memory() { refuse_if_memory_is_past(max_memory_percent_with_ids) }
+    last.refuse_unless_it_fits(:all_restored_data)
     true
   }) catch error.Error { cause: :missing, .. } {}
 
@@ -144,14 +130,10 @@ fn restore_counters(path: Path, counters: Counters) -> LastRun {
       tasks.quit(2)
     }
 
-    if last.had_more_memory() {
-      refuse_if_memory_is_past(max_memory_percent_for_counters, reserved_pages)
-    }
+    last.refuse_unless_it_fits(:restored_counters)
   }
 
-  if last.had_more_memory() {
-    refuse_if_memory_is_past(max_memory_percent_for_counters, reserved_pages)
-  }
+  last.refuse_unless_it_fits(:restored_counters)
 
   last
 }
@@ -166,7 +148,7 @@ fn Folder.restore_ids(self, path: Path, last: LastRun) -> wal.Writer {
       @counters.restore_id(saved.id, receipt)
     }
 
-    if last.had_more_memory() { refuse_if_memory_is_past(max_memory_percent_with_ids) }
+    last.refuse_unless_it_fits(:all_restored_data)
     true
   })
 
@@ -251,14 +233,13 @@ fn get_ready(path: Path) -> Bool {
 }
 
 // Restores what the folder holds, and then saves the changes on this thread while `serve` runs. The
-// log grows by at least `checkpoint_size` bytes between checkpoints. `serve` is told how many of
-// the cores there's memory for.
+// log grows by at least `checkpoint_size` bytes between checkpoints.
 pub fn with_data(
   path: Path,
   counters: Counters,
   checkpoint_size: Size,
-  core_count: Int,
-  serve: fn(Int) fails error.Error,
+  wanted_cores: Int,
+  serve: fn(RoomForCores) fails error.Error,
 ) {
   io.make_folders(path)
 
@@ -269,19 +250,16 @@ pub fn with_data(
 
   // Left to itself, damage would have an exit code of its own.
   last = restore_counters(path, counters) catch e { refuse("{path}: {e}") }
-  beside_counters =
-    core_budget.staying_under(max_memory_percent_for_cores, core_count, reserved_pages)
+  beside_counters = budget.cores_that_fit(:cores_beside_counters, wanted_cores)
   folder = Folder { counters, origin: Clock.monotonic() - last.run_time }
   var log = folder.restore_ids(path, last) catch e { refuse("{path}: {e}") }
-  usable_cores = core_budget.staying_under(
-    max_memory_percent_for_cores_with_ids, beside_counters, reserved_pages,
-  )
+  beside_all_data = budget.cores_that_fit(:cores_beside_all_data, wanted_cores)
   log.set_checkpoint_size(checkpoint_size)
   with Wal = edit log {
     tasks.cancel_when(
       () => tasks.cancel_when(
         () => if get_ready(path) {
-          serve(usable_cores)
+          serve(RoomForCores { beside_counters, beside_all_data })
 
           // Otherwise the next start would log the last few bills again.
           _ = saves.wait(Saves.ask())

@@ -8,10 +8,10 @@ import server/config
 import server/listener
 import ./billing { Billing }
 import ./clients
-import ./core_budget
 import ./counters { Counters }
 import ./data_folder
 import ./journal { Journal }
+import ./memory_budget { Budget, RoomForCores }
 import ./operators
 import ./policy { Policy, SplitRate }
 import ./rebalancer { CoolDowns }
@@ -80,10 +80,6 @@ data Options is cli.Cli {
   data: cli.File?,                 // the folder that keeps totals, ids and pins through a restart
 }
 
-fn Options.wanted_cores(self) -> Int {
-  config.core_count(@listen.port, at_most: stripes.stripe_count)
-}
-
 // Every core listens at the same port, and the system divides the senders among them.
 fn serve_clients(options: Options, core: Size, core_count: Int, counters: Counters) {
   claim before Udp.receive(_, _, _) { startup.wait_until_finished returned true }
@@ -141,8 +137,14 @@ fn serve_operators(
   )
 }
 
-fn serve(options: Options, tokens: config.Tokens, counters: Counters, core_count: Int) {
-  wanted_cores = options.wanted_cores()
+fn serve(
+  options: Options,
+  tokens: config.Tokens,
+  counters: Counters,
+  wanted_cores: Int,
+  restart: RoomForCores?,
+) {
+  core_count = counters.budget.core_count(wanted_cores, restart)
   if core_count < wanted_cores {
     Log.line("there's only memory for {core_count} of {wanted_cores} cores")
   }
@@ -178,10 +180,9 @@ fn run(checkpoint_size: Size) {
   options = cli.read<Options>("counters")
   tokens = config.tokens_from_env("OPERATORS")
   is_saving = options.data is not none
-  reserved_pages = if is_saving { data_folder.reserved_pages } else { 0 }
-  counters =
-    Counters.new(options.max_shards, options.id_window, options.max_counters, reserved_pages)
-  core_count = core_budget.leaving_room_for_names(options.wanted_cores(), reserved_pages)
+  budget = Budget.new(is_saving)
+  counters = Counters.new(options.max_shards, options.id_window, options.max_counters, budget)
+  wanted_cores = config.core_count(options.listen.port, at_most: stripes.stripe_count)
   with Stripes = stripes.new(is_saving),
       Journal = journal.new(),
       CoolDowns = rebalancer.new(),
@@ -193,10 +194,10 @@ fn run(checkpoint_size: Size) {
         folder.path(),
         counters,
         checkpoint_size,
-        core_count,
-        usable_cores => serve(options, tokens, counters, usable_cores),
+        wanted_cores,
+        room_for_cores => serve(options, tokens, counters, wanted_cores, room_for_cores),
       )
-      none => serve(options, tokens, counters, core_count)
+      none => serve(options, tokens, counters, wanted_cores, restart: none)
     }
   }
 }

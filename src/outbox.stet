@@ -1,16 +1,11 @@
 // Holds one core's replies until the changes behind them are saved, while it takes more requests.
 import net
-import runtime
 import tasks
+import ./memory_budget
 import ./saves { Saves, Ticket }
 
 // About what a waiting request takes besides its id and name, in its reply and its unsaved change.
 const request_overhead = 200
-
-// There are a few copies of those ids and names, so this is well below the room that's left for
-// ids.
-const memory_share = 128
-const max_room = 2_000_000
 
 const changed = tasks.Notify.new()
 
@@ -22,8 +17,7 @@ pub type Replies { held: Deque<Held> = Deque(), room: Int }
 
 // The room is divided among that many cores.
 pub fn new(core_count: Int) -> Replies {
-  room = min(runtime.read(:memory_limit).map(limit => limit / memory_share) else max_room, max_room)
-  Replies { room: room.ceil_div(core_count) }
+  Replies { room: memory_budget.room_for_waiting_requests().ceil_div(core_count) }
 }
 
 fn Replies.push(edit self, take held: Held) {

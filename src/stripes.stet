@@ -1,4 +1,5 @@
 // The state that the cores share. It's divided into stripes, each with a lock of its own.
+import ./memory_budget { Pages, page_size }
 import ./peak { Peak }
 import ./protocol { Increment, Outcome }
 import ./receipt_queue { Receipt, ReceiptQueue }
@@ -317,15 +318,15 @@ fn Stripe.free_spare_room(edit self, _stripe: Int) {
   if @routes_peak.try_reset(@routes.size) { @routes.shrink_to_fit() }
 }
 
-// The most that one more entry can add to a table of that size, in pages of 4 KB. A table that's
-// full doubles, which takes under 128 bytes for each entry.
-fn pages_to_insert(table_size: Size, name: Str) -> Int {
-  table_size.ceil_div(32) + name.size.ceil_div(4096)
+// The most that one more entry can add to a table of that size. A table that's full doubles, which
+// takes under 128 bytes for each entry.
+fn pages_to_insert(table_size: Size, name: Str) -> Pages {
+  table_size.ceil_div(page_size / 128) + name.size.ceil_div(page_size)
 }
 
 // About the most memory that a route and some more shards can take, in all the stripes together.
 // This one stands for the others, since they have the same routes and about as many shards.
-fn Stripe.pages_to_grow(self, _stripe: Int, name: Str, more_shards: ExtraShards) -> Int {
+fn Stripe.pages_to_grow(self, _stripe: Int, name: Str, more_shards: ExtraShards) -> Pages {
   more_routes = if @routes.has(name) { 0 } else { stripe_count }
   more_routes * pages_to_insert(@routes.size, name)
     + more_shards * pages_to_insert(@shards.size, name)
@@ -361,4 +362,6 @@ fn Stripe.might_double(self, _stripe: Int) -> Bool {
 }
 
 // About how much memory the ids take, in all the stripes together. This one stands for the others.
-fn Stripe.pages_of_ids(self, _stripe: Int) -> Size { @receipts.memory() / (4096 / stripe_count) }
+fn Stripe.pages_of_ids(self, _stripe: Int) -> Size {
+  @receipts.memory() / (page_size / stripe_count)
+}

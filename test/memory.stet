@@ -1,8 +1,10 @@
 // Weighs the counters' state in this process. An ordinary test can't read how much memory it uses.
 import runtime
 import tasks
+import server/config
 import /src/counters { Counters }
 import /src/journal { Journal }
+import /src/memory_budget { Need }
 import /src/policy { Policy }
 import /src/protocol { Increment }
 import /src/rebalancer { CoolDowns }
@@ -144,7 +146,18 @@ fn check_use_takes_no_room(name_size: Int, shard_count: Int) {
   }
 }
 
+// The rest of the budget is arranged around the point where the server library refuses increments.
+fn check_percent_for_increments() {
+  limit = runtime.read(:memory_limit) else panic("the runtime has a memory limit")
+  in_use = memory()
+  for percent in [Need.increment.percent - 1, Need.increment.percent + 1] {
+    has_room = config.has_memory_for_growth(limit * percent / 100 - in_use)
+    if has_room != (percent < Need.increment.percent) { panic("the budget is wrong at {percent}%") }
+  }
+}
+
 fn main() {
+  check_percent_for_increments()
   for name_size in [8 + Random.below(120), 1024 - Random.below(896)] {
     for percent_left in [0, 1, 2 + Random.below(48)] {
       with Stripes = stripes.new() {
