@@ -10,6 +10,7 @@ import ./billing { Billing }
 import ./clients
 import ./counters { Counters }
 import ./data_folder
+import ./data_folder/saver
 import ./journal { Journal }
 import ./memory_budget { Budget, RoomForCores }
 import ./operators
@@ -53,11 +54,11 @@ claim never uses Counters.restore except [data_folder.restore_counters]
 claim never uses Counters.restore_removal except [data_folder.restore_counters]
 claim never uses Counters.restore_bill except [data_folder.restore_counters]
 claim never uses Stripes.restore_vacancies except [data_folder.restore_counters]
-claim never uses Stripes.restore_id except [data_folder.Folder.restore_ids]
+claim never uses Stripes.restore_id except [data_folder.restore_ids]
 
 // Only the rounds of saving take the changes, or say that they're saved.
-claim never uses Stripes.take_unsaved except [data_folder.Folder.save_changes]
-claim never uses Saves.finish except [data_folder.Folder.save_changes]
+claim never uses Stripes.take_unsaved except [saver.run]
+claim never uses Saves.finish except [saver.run]
 
 // Traffic only ages on the thread that resizes, so a merge never finds some shards a step behind.
 claim never uses Stripes.end_interval except [rebalancer.run]
