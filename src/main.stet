@@ -10,6 +10,7 @@ import ./billing { Billing }
 import ./clients
 import ./counters { Counters }
 import ./data_folder
+import ./data_folder/restore
 import ./data_folder/saver
 import ./journal { Journal }
 import ./memory_budget { Budget, RoomForCores }
@@ -50,11 +51,11 @@ claim never uses billing.try_log except [billing.settle]
 claim never uses Stripes.drop_bill except [billing.settle]
 
 // What was saved is only put back from the folder.
-claim never uses Counters.restore except [data_folder.restore_counters]
-claim never uses Counters.restore_removal except [data_folder.restore_counters]
-claim never uses Counters.restore_bill except [data_folder.restore_counters]
-claim never uses Stripes.restore_vacancies except [data_folder.restore_counters]
-claim never uses Stripes.restore_id except [data_folder.restore_ids]
+claim never uses Counters.restore except [restore.all_but_ids]
+claim never uses Counters.restore_removal except [restore.all_but_ids]
+claim never uses Counters.restore_bill except [restore.all_but_ids]
+claim never uses Stripes.restore_vacancies except [restore.all_but_ids]
+claim never uses Stripes.restore_id except [restore.ids]
 
 // Only the rounds of saving take the changes, or say that they're saved.
 claim never uses Stripes.take_unsaved except [saver.run]

@@ -795,7 +795,7 @@ test "the log tells two removals of one name and total apart, even across a rest
 }
 
 // What the last build without removals saved for `add r1 a 5`, `pin a 4` and `add r2 b 3`.
-const earlier_log: List<Text> = [
+const earlier_data: List<Text> = [
   "0a323138343231333439362031200a0a313039313834323230392031352084d103a6459d9167e260601b0000",
   "004019071b0a0a323232333233363435382035302084d103a6459d9167e2a103df30d5692d964161e005a104",
   "df30cc39d85d0df94161054272311b245e95d61b000000401aa0bb010a0a3133353535363230353720313137",
@@ -811,8 +811,8 @@ test "a folder from before there were removals opens, and its counters can be re
     settings: saving(),
     files: [("kept/votes/started", "")],
     () => {
-      write_file(log_files[0], codec.from_hex(earlier_log.join("")) else panic("it's hex"))
-      write_file(log_files[1], "\n{"-".repeat(62)}\n")
+      write_file(data_files[0], codec.from_hex(earlier_data.join("")) else panic("it's hex"))
+      write_file(data_files[1], "\n{"-".repeat(62)}\n")
       start(saving())
       expect send("get g a") == "total g 5 split 4\n" and send("add r2 b 3") == "ok r2 duplicate\n"
       expect operate("remove a") == "removed a 5\nok\n"
@@ -827,7 +827,7 @@ fn refused_start(extra: [Text] = []) -> scenarios.CommandResult {
   run_command(saving(extra).filter(word => not word.has('=')).join(" "))
 }
 
-const log_files: List<Text> = ["kept/votes/counters.0", "kept/votes/counters.1"]
+const data_files: List<Text> = ["kept/votes/counters.0", "kept/votes/counters.1"]
 
 test "a second server on the folder is refused, and the first goes on" {
   with_data(() => {
@@ -886,8 +886,8 @@ test "damage is refused, and the start that finds it changes nothing" {
     }
 
     if is_clean { send_sigterm() } else { kill() }
-    for file in log_files {
-      var contents = read_file_bytes(file) else panic("the log is missing")
+    for file in data_files {
+      var contents = read_file_bytes(file) else panic("a data file is missing")
       match damage {
         :changed_byte => {
           if contents.find_bytes("name9") is some(at) { contents[at] = 'N' }
@@ -898,10 +898,10 @@ test "damage is refused, and the start that finds it changes nothing" {
       }
     }
 
-    before = log_files.map(file => read_file_bytes(file))
+    before = data_files.map(file => read_file_bytes(file))
     refused = refused_start()
     expect refused.exit_code == 1 and refused.stderr.contains("can't start")
-    expect log_files.map(file => read_file_bytes(file)) == before
+    expect data_files.map(file => read_file_bytes(file)) == before
   })
 }
 
@@ -912,7 +912,7 @@ test "a server that can't save stops within a minute, and has acknowledged nothi
     since = checkpoint()
     set_disk_fault(fault)
 
-    // The log has a little room in hand, which a full disk doesn't take away.
+    // The data file has a little room in hand, which a full disk doesn't take away.
     var acknowledged = 1
     while send("add r{acknowledged + 1} {"n".repeat(1000)} 1") != "" { acknowledged += 1 }
     wait(59s)

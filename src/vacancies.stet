@@ -6,7 +6,7 @@
 // About what a counter takes besides its name.
 const place_size = 150
 
-// What a restart keeps, since a rewritten log no longer has the removals themselves.
+// What a restart keeps, since a checkpoint doesn't have the removals themselves.
 pub data Room { places: Int, name_bytes: Int } where places >= 0 and name_bytes >= 0
 
 pub type Vacancies {

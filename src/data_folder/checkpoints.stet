@@ -36,12 +36,12 @@ pub fn write(recorder: Recorder, checkpoint: wal.Checkpoint) -> Bool {
 // Asks for a checkpoint once many ids have expired, or many counters have been removed. A file that
 // has stopped growing would otherwise keep them, and a restart would need memory for the counters.
 // This returns once it's canceled.
-pub fn drop_stale_data(recorder: Recorder) {
+pub fn drop_stale_data(counters: Counters) {
   var peak = Peak.new(), dropped_bytes = 0
   while tasks.sleep(1s) is :woke {
-    count = recorder.counters.id_count()
+    count = counters.id_count()
     peak.note(count)
-    removed_bytes = recorder.counters.removed_bytes()
+    removed_bytes = counters.removed_bytes()
     in_use = runtime.read(:memory_long_lived) else 0
     if (peak.size >= many_ids and peak.try_reset(count))
         or removed_bytes - dropped_bytes >= max(many_removed_bytes, in_use / 8) {
