@@ -56,7 +56,7 @@ pub fn log_restored(counters: Counters) {
 }
 
 // Returns false if the log is stalled, and stays so.
-pub fn wait_for_room() -> Bool { changed.wait_until(patience, () => not Billing.is_stalled()) }
+pub fn wait_out_log_stall() -> Bool { changed.wait_until(patience, () => not Billing.is_stalled()) }
 
 // Returns true once every bill that's saved is in the log, or false if this task is canceled.
 pub fn wait_until_logged() -> Bool {

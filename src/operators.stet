@@ -59,10 +59,9 @@ pub fn handle_connection(
   tokens: config.Tokens,
   counters: Counters,
 ) {
-  claim before run_command(_, operator, _) { sign_in(_, tokens) returned some(operator) }
+  claim before run_command(_, _, operator, _) { sign_in(_, tokens) returned some(operator) }
   claim never uses Stripes except [run_command]
   claim never uses Journal except [run_command]
-  claim never uses run_command except [run_and_save]
 
   operator = sign_in(edit connection, tokens) else return
   loop {
@@ -71,71 +70,103 @@ pub fn handle_connection(
 
     // A bad line closes the connection, since the peer may be speaking some other protocol.
     command = parse_command(line) else return connection.send("refused malformed\n")
-    if command is :remove(name) {
-      connection.send(remove_and_log(name, operator, counters))
+    run_command(edit connection, command, operator, counters)
+  }
+}
+
+fn run_command(
+  edit connection: listener.Connection,
+  command: Command,
+  operator: Str,
+  counters: Counters,
+) {
+  // Only the counter that was named is removed.
+  claim never uses Counters.remove except [remove]
+  claim remove.calls.size == if command is :remove(_) { 1 } else { 0 }
+  claim before remove(name, remover, _) {
+    command is :remove(named) and name == named and remover == operator
+  }
+
+  // A reply waits for the disk after its command has run.
+  claim never uses Stripes except [pin, unpin, report, remove]
+  claim before listener.Connection.send(_, _) {
+    (after pin(_) returned reply { once_saved(reply) returned _ })
+      and (after unpin(_) returned reply { once_saved(reply) returned _ })
+      and (after report(_) returned reply { once_saved(reply) returned _ })
+  }
+
+  claim before listener.Connection.send(_, reply) {
+    (last once_saved returned saved and reply == saved.bytes)
+      or (last remove returned removed and reply == removed.bytes)
+  }
+
+  match command {
+    :pin(name, count) => connection.send(once_saved(pin(name, count, operator, counters)))
+    :unpin(name) => connection.send(once_saved(unpin(name, operator, counters)))
+    :report => connection.send(once_saved(report(counters)))
+    :remove(name) => {
+      connection.send(remove(name, operator, counters))
 
       // A removal's total can't be asked for again, so it isn't held back for later commands.
       connection.flush()
-    } else {
-      connection.send(run_and_save(command, operator, counters))
     }
   }
 }
 
-// Returns the reply once the removal is saved and its bill is in the log.
-fn remove_and_log(name: Str, operator: Str, counters: Counters) -> Text {
-  if not billing.wait_for_room() { return "refused try_later\n" }
-  reply = run_and_save(:remove(name), operator, counters)
-  if not billing.wait_until_logged() { fail listener.EndReason.aborted }
-  reply
-}
-
 // Returns the reply once the changes behind it are saved.
-fn run_and_save(command: Command, operator: Str, counters: Counters) -> Text {
-  claim after run_command(_, _, _) returned _ { Saves.ask called }
+fn once_saved(take reply: Text) -> Text {
   claim if succeeds {
-    last Saves.ask returned ticket and saves.wait(ticket) returned true
+    last Saves.ask returned ticket and saves.wait(ticket) returned true and result == reply
   }
 
-  reply = run_command(command, operator, counters)
   if not saves.wait(Saves.ask()) { fail listener.EndReason.aborted }
   reply
 }
 
-fn run_command(command: Command, operator: Str, counters: Counters) -> Text {
-  // Only the counter that was named is removed, and the operator is told the total that it had.
-  claim before Counters.remove(_, name) { command is :remove(named) and name == named }
-  claim if command is :remove(name) {
-    Counters.remove.calls.size == 1
-      and last Counters.remove(_, name, operator) returned removed
-      and result == removal_reply(name, removed?.total)
+fn pin(name: Str, count: Int, operator: Str, counters: Counters) -> Text {
+  change = counters.resize(name, count, :pin) catch reason { return "refused {reason.name}\n" }
+  logging.info("pin", [("name", "{name}"), ("shards", "{count}"), ("operator", "{operator}")])
+  journal.record(change)
+  "ok\n"
+}
+
+fn unpin(name: Str, operator: Str, counters: Counters) -> Text {
+  counters.unpin(name)
+  logging.info("unpin", [("name", "{name}"), ("operator", "{operator}")])
+  "ok\n"
+}
+
+// Billing relies on this order: the counter is removed, that's saved with its bill, the bill is
+// logged, and only then is the reply returned.
+fn remove(name: Str, operator: Str, counters: Counters) -> Text {
+  // Only a stalled log stops it, and the operator is told the total that the counter had.
+  claim last billing.wait_out_log_stall returned can_log
+    and Counters.remove.calls.size == if can_log { 1 } else { 0 }
+  claim before Counters.remove(_, removed, remover) { removed == name and remover == operator }
+  claim every Counters.remove(_) returned removed {
+    fails or result == removal_reply(name, removed?.total)
   }
 
   claim after Counters.remove(_, _) returned some(bill) { billing.submit(bill) called }
-
-  match command {
-    :pin(name, count) => {
-      change = counters.resize(name, count, :pin) catch reason { return "refused {reason.name}\n" }
-      logging.info("pin", [("name", "{name}"), ("shards", "{count}"), ("operator", "{operator}")])
-      journal.record(change)
-    }
-    :unpin(name) => {
-      counters.unpin(name)
-      logging.info("unpin", [("name", "{name}"), ("operator", "{operator}")])
-    }
-    :remove(name) => {
-      removed = counters.remove(name, operator, bill_id: "{uuid.v4(Random.bytes(16))}")
-      if removed is some(bill) {
-        CoolDowns.forget(name)
-        billing.submit(bill)
-      }
-
-      return removal_reply(name, removed?.total)
-    }
-    :report => return report(counters)
+  claim before billing.wait_until_logged() {
+    (after Counters.remove(_) returned _ { once_saved returned _ })
+      and (after billing.submit(_) returned _ { once_saved returned _ })
   }
 
-  "ok\n"
+  claim if succeeds {
+    after Counters.remove(_) returned _ { billing.wait_until_logged returned true }
+  }
+
+  if not billing.wait_out_log_stall() { return "refused try_later\n" }
+  removed = counters.remove(name, operator, bill_id: "{uuid.v4(Random.bytes(16))}")
+  if removed is some(bill) {
+    CoolDowns.forget(name)
+    billing.submit(bill)
+  }
+
+  reply = once_saved(removal_reply(name, removed?.total))
+  if not billing.wait_until_logged() { fail listener.EndReason.aborted }
+  reply
 }
 
 fn removal_reply(name: Str, last_total: u64?) -> Text {

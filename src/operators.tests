@@ -19,7 +19,10 @@ fn with_rebalancer(scenario: concurrent fn(Counters)) {
       sim.sleep(500ms)
       scenario(counters)
     },
-    () => rebalancer.run(counters, Policy { ceiling: 4, split_rate: 2, cool_down: 2s }),
+    () => tasks.cancel_when(
+      () => rebalancer.run(counters, Policy { ceiling: 4, split_rate: 2, cool_down: 2s }),
+      () => billing.run(counters),
+    ),
   )
 }
 
@@ -85,10 +88,10 @@ fn expect_exact_reports(steps: [Step]) {
       match step {
         :add(names, core) => for name in names { sent.push((name, core)) }
         :add_on_every_core(name) => for core in 0..4 { sent.push((name, core)) }
-        :pin(name, count) => expect run_command(:pin("n{name}", count), "ann", counters) == "ok\n"
+        :pin(name, count) => expect pin("n{name}", count, "ann", counters) == "ok\n"
         :unpin(name) => counters.unpin("n{name}")
         :remove(name) => {
-          _ = run_command(:remove("n{name}"), "ann", counters)
+          _ = remove("n{name}", "ann", counters)
           counted.retain(((each, _)) => each != "n{name}")
         }
         :wait(pause) => {
