@@ -12,7 +12,7 @@ import ./memory_budget { Budget, Need }
 import ./protocol { Increment, Outcome, Reading }
 import ./receipt_queue { Receipt }
 import ./shards { Counter, Shard, ShardCount }
-import ./stripes { Bill, Route, Stripe, Stripes, stripe_count }
+import ./stripes { Bill, Route, Stripe, Stripes, any_stripe, ledger_stripe, stripe_count }
 import ./traffic { Busy, Traffic }
 import ./vacancies { Room }
 
@@ -118,25 +118,26 @@ fn traffic_in(part_of_row: [StripeIndex], name: Str) -> Traffic {
 }
 
 // Returns false if the name is new and there's no room for it. Otherwise the caller, which has
-// to hold the row and the first stripe, must go on to store the counter.
+// to hold the row and the ledger's stripe, must go on to store the counter.
 fn Counters.try_admit(self, row: [StripeIndex], name: Str) -> Bool {
   proved require @is_row(row, name)
 
   // A counter that exists is never refused, and a new one only for lack of room.
   claim last Stripes.shard(@stripe_of(name), name) returned first
-    and result == (first is not none or Stripes.try_admit(0, @max_counters) returned true)
+    and result
+      == (first is not none or Stripes.try_admit(ledger_stripe, @max_counters) returned true)
   claim result
     or Counters.has_memory_for(self, _, name) returned false
-    or Stripes.try_admit(0, @max_counters) returned false
+    or Stripes.try_admit(ledger_stripe, @max_counters) returned false
   claim before Stripes.try_admit(_, _, admitted) {
     admitted == name and Counters.has_memory_for(self, _, name) returned true
   }
 
   if Stripes.shard(row[0], name) is not none { return true }
-  @has_memory_for(row[0], name) and Stripes.try_admit(0, @max_counters, name)
+  @has_memory_for(row[0], name) and Stripes.try_admit(ledger_stripe, @max_counters, name)
 }
 
-// The caller has to hold the new name's home stripe and the first.
+// The caller has to hold the new name's home stripe and the ledger's.
 fn Counters.has_memory_for(self, home: StripeIndex, name: Str) -> Bool {
   claim result or serving.lasts_past(50, @budget.reserved_pages) returned true
 
@@ -144,7 +145,7 @@ fn Counters.has_memory_for(self, home: StripeIndex, name: Str) -> Bool {
   // without the ids, or past 65% with them.
   claim if result {
     serving.lasts_past(50, @budget.reserved_pages) returned false
-      or (last Stripes.vacancies(0) returned left
+      or (last Stripes.vacancies(ledger_stripe) returned left
         and left.fits(name)
         and serving.lasts_past(65, @budget.reserved_pages) returned false
         and last Stripes.pages_of_ids returned id_pages
@@ -154,10 +155,10 @@ fn Counters.has_memory_for(self, home: StripeIndex, name: Str) -> Bool {
   }
 
   if @budget.allows(:new_name) { return true }
-  if not Stripes.vacancies(0).fits(name) { return false }
+  if not Stripes.vacancies(ledger_stripe).fits(name) { return false }
   if not @budget.allows(:refill_beside_ids) { return false }
   need: Need = if Stripes.might_double(home) { :refill_in_full_table } else { :refill }
-  @budget.allows(need, -Stripes.pages_of_ids(0))
+  @budget.allows(need, -Stripes.pages_of_ids(any_stripe))
 }
 
 // How many times the amount has gone into a total, by one shard or by the whole counter.
@@ -249,7 +250,7 @@ fn Counters.add_to_counter(self, increment: Increment) -> Outcome {
   row = @row(increment.name)
 
   // As in `read`, the proof that the locks are held needs the keys in this form.
-  others: List<StripeIndex> = [0, id_stripe]
+  others: List<StripeIndex> = [ledger_stripe, id_stripe]
   atomic Stripes[row[0], ..others, ..row] {
     now = Clock.monotonic()
     if Stripes.recall(id_stripe, increment, now) is some(outcome) { return outcome }
@@ -313,7 +314,7 @@ pub fn Counters.resize(self, name: Str, count: Int, cause: Cause) -> Change fail
   // Nothing more is stored, be it a shard or a route, unless it leaves room for increments.
   claim before Counters.scatter(_, _, _, stored, _) {
     last Counters.gather(self, _, name) returned found
-      and last Stripes.route(0, name) returned was
+      and last Stripes.route(any_stripe, name) returned was
       and if stored.shards.size > found.shards.size or (cause is :pin and was == Route {}) {
         last Stripes.pages_to_grow(_, name, _) returned pages
           and serving.lasts_past(60, pages + @budget.reserved_pages) returned false
@@ -321,14 +322,14 @@ pub fn Counters.resize(self, name: Str, count: Int, cause: Cause) -> Change fail
   }
 
   // It's refused for just these reasons.
-  claim last Stripes.route(0, name) returned route
+  claim last Stripes.route(any_stripe, name) returned route
     and (fails :pinned) == (route.is_pinned and cause is :rate)
   claim fails :pinned or (fails :bad_count) == not (1 <= count <= @ceiling)
   claim if fails :full {
     Counters.try_admit returned false
       or (serving.lasts_past(60, _) returned true
         and last Counters.gather returned found
-        and last Stripes.route(0, name) returned was
+        and last Stripes.route(any_stripe, name) returned was
         and (count > found.shards.size or (cause is :pin and was == Route {})))
   }
 
@@ -339,7 +340,7 @@ pub fn Counters.resize(self, name: Str, count: Int, cause: Cause) -> Change fail
 
   row = @row(name)
   atomic Stripes {
-    route = Stripes.route(0, name)
+    route = Stripes.route(any_stripe, name)
     if route.is_pinned and cause is not :pin { fail :pinned }
     var counter = @gather(row, name)
     from = counter.shards.size
@@ -347,7 +348,7 @@ pub fn Counters.resize(self, name: Str, count: Int, cause: Cause) -> Change fail
 
     // Even a pin of one shard takes memory, for a route in every stripe.
     if count > from or (cause is :pin and route == Route {}) {
-      pages = Stripes.pages_to_grow(0, name, max(count - from, 0))
+      pages = Stripes.pages_to_grow(any_stripe, name, max(count - from, 0))
       if not @budget.allows(:split_or_pin, pages) { fail :full }
     }
 
@@ -364,14 +365,14 @@ pub fn Counters.resize(self, name: Str, count: Int, cause: Cause) -> Change fail
 pub fn Counters.unpin(self, name: Str) {
   claim reroute.calls.size == 1
   claim before reroute(routed, route) {
-    last Stripes.route(0, name) returned was
+    last Stripes.route(any_stripe, name) returned was
       and routed == name
       and route.shard_count == was.shard_count
       and not route.is_pinned
   }
 
   atomic Stripes {
-    reroute(name, Route { ..Stripes.route(0, name), is_pinned: false })
+    reroute(name, Route { ..Stripes.route(any_stripe, name), is_pinned: false })
   }
 }
 
@@ -390,7 +391,7 @@ pub fn Counters.remove(self, name: Str, operator: Str, bill_id: Str) -> Bill? {
   claim if result is some(bill) {
     last Counters.gather(self, _, name) returned found
       and bill == Bill { id: bill_id, name, total: found.total(), operator }
-      and Stripes.keep_bill(0, bill) called
+      and Stripes.keep_bill(ledger_stripe, bill) called
   }
 
   claim before Counters.gather(_, _, _) { Counters.erase never called }
@@ -398,7 +399,7 @@ pub fn Counters.remove(self, name: Str, operator: Str, bill_id: Str) -> Bill? {
   // It touches no other counter, and no id.
   claim before Stripes.set_shard(_, erased, shard, _) { erased == name and shard is none }
   claim before reroute(routed, route) { routed == name and route == Route {} }
-  claim before Stripes.release(stripe, _) { stripe == 0 }
+  claim before Stripes.release(stripe, _) { stripe == ledger_stripe }
   claim before Stripes.mark_unsaved(_, marked) { marked == name }
   claim never uses Stripes except [
     Stripes.shard,
@@ -415,20 +416,20 @@ pub fn Counters.remove(self, name: Str, operator: Str, bill_id: Str) -> Bill? {
     bill = Bill { id: bill_id, name, total: @gather(row, name).total(), operator }
     @erase(row, name)
     reroute(name, Route {})
-    Stripes.release(0, name)
-    Stripes.mark_unsaved(0, name)
-    Stripes.keep_bill(0, bill)
+    Stripes.release(ledger_stripe, name)
+    Stripes.mark_unsaved(ledger_stripe, name)
+    Stripes.keep_bill(ledger_stripe, bill)
     bill
   }
 }
 
-pub fn Counters.unlogged_bills(self) -> List<Bill> { Stripes.bills(0) }
+pub fn Counters.unlogged_bills(self) -> List<Bill> { Stripes.bills(ledger_stripe) }
 
 // Call this once the log has the bill.
-pub fn Counters.drop_bill(self, id: Str) { Stripes.drop_bill(0, id) }
+pub fn Counters.drop_bill(self, id: Str) { Stripes.drop_bill(ledger_stripe, id) }
 
 // Returns the routes of the counters that are split or pinned.
-pub fn Counters.routes(self) -> Map<Text, Route> { Stripes.routes(0) }
+pub fn Counters.routes(self) -> Map<Text, Route> { Stripes.routes(any_stripe) }
 
 // This and the next two functions go a stripe at a time, so that clients hardly wait. A merge moves
 // traffic between stripes, so they have to run on the same thread as the resizes and removals.

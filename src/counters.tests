@@ -372,7 +372,7 @@ fn expect_some_order(scripts: [List<Step>], setup: [Step] = []) {
 
   // No answer shows a wrong route, which would only send increments to the wrong shards.
   for name in ["views", "likes"] {
-    route = Stripes.route(0, name)
+    route = Stripes.route(any_stripe, name)
     expect route.shard_count == counters.read(name).shard_count
     for stripe in 0..stripe_count { expect Stripes.route(stripe, name) == route }
   }

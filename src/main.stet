@@ -59,6 +59,7 @@ claim never uses Stripes.restore_id except [restore.ids]
 
 // Only the rounds of saving take the changes, or say that they're saved.
 claim never uses Stripes.take_unsaved except [saver.run]
+claim never uses Stripes.take_unsaved_ids except [saver.run]
 claim never uses Saves.finish except [saver.run]
 
 // Traffic only ages on the thread that resizes, so a merge never finds some shards a step behind.

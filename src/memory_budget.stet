@@ -60,7 +60,7 @@ pub fn Budget.new(is_saving: Bool) -> Budget {
 }
 
 // `more` is added to the memory that's in use. It's negative to leave some of that out.
-pub fn Budget.allows(self, need: Need, more: Pages = 0) -> Bool {
+pub inline fn Budget.allows(self, need: Need, more: Pages = 0) -> Bool {
   reserved = if need.leaves_room_to_save { @reserved_pages } else { 0 }
   not serving.lasts_past(need.percent, more + reserved)
 }

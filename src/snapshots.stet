@@ -37,17 +37,16 @@ fn Counters.state_of(self, row: [StripeIndex], name: Str) -> CounterState? {
 // that increment twice or never. For the same reason, a removal is taken with its bill.
 pub fn Counters.take_changes(self) -> Snapshot {
   atomic Stripes {
-    var ids = List<(Text, Receipt)>(), names = Set<Text>(), has_bills = false
+    unsaved = Stripes.take_unsaved(ledger_stripe)
+    var ids = List<(Text, Receipt)>(), names = Set.of(unsaved.names)
     for stripe in 0..stripe_count {
-      unsaved = Stripes.take_unsaved(stripe)
-      if unsaved.has_bills { has_bills = true }
-      names.extend(unsaved.names)
-      for at in 0..unsaved.ids.size() { ids.push(unsaved.ids.item_at(at)) }
+      queue = Stripes.take_unsaved_ids(stripe)
+      for at in 0..queue.size() { ids.push(queue.item_at(at)) }
     }
 
     for (_, receipt) in ids { names.add(receipt.name) }
     var changes = Snapshot { ids }
-    if has_bills { changes.unlogged_bills = @unlogged_bills() }
+    if unsaved.has_bills { changes.unlogged_bills = @unlogged_bills() }
     for name in names {
       match @state_of(@row(name), name) {
         some(state) => changes.counters.push(state)
@@ -94,11 +93,13 @@ pub fn Counters.id_count(self) -> Int {
 }
 
 // About how much memory the counters that have been removed took, in all.
-pub fn Counters.removed_bytes(self) -> Int { Stripes.vacancies(0).ever_left }
+pub fn Counters.removed_bytes(self) -> Int { Stripes.vacancies(ledger_stripe).ever_left }
 
-pub fn Counters.vacant_room(self) -> Room { Stripes.vacancies(0).room() }
+pub fn Counters.vacant_room(self) -> Room { Stripes.vacancies(ledger_stripe).room() }
 
-pub fn Counters.restore_vacant_room(self, room: Room) { Stripes.restore_vacancies(0, room) }
+pub fn Counters.restore_vacant_room(self, room: Room) {
+  Stripes.restore_vacancies(ledger_stripe, room)
+}
 
 // Makes the counter as it was saved, whatever the quota of names. Nothing here is refused for lack
 // of memory either, so the caller has to watch that. A later call can replace a state, unless that
@@ -125,8 +126,11 @@ pub fn Counters.restore(self, state: CounterState) fails ResizeError {
   if state.pin is some(count) and not counter.try_resize(count) { fail :bad_count }
 
   row = @row(name)
-  atomic Stripes[0, row[0], ..row] {
-    if Stripes.shard(row[0], name) is none { _ = Stripes.try_admit(0, Size.max_items(), name) }
+  atomic Stripes[ledger_stripe, row[0], ..row] {
+    if Stripes.shard(row[0], name) is none {
+      _ = Stripes.try_admit(ledger_stripe, Size.max_items(), name)
+    }
+
     @scatter(row, name, counter, Traffic {})
   }
 
@@ -146,17 +150,17 @@ pub fn Counters.restore_removal(self, name: Str) {
   claim Stripes.release.calls.size == Counters.erase.calls.size
 
   row = @row(name)
-  atomic Stripes[0, row[0], ..row] {
+  atomic Stripes[ledger_stripe, row[0], ..row] {
     if not @has(row, name) { return }
     @erase(row, name)
-    Stripes.release(0, name)
+    Stripes.release(ledger_stripe, name)
 
     // The run that saved this may have given the table's room to later names.
     Stripes.free_spare_room(row[0])
   }
 }
 
-pub fn Counters.restore_bill(self, bill: Bill) { Stripes.keep_bill(0, bill) }
+pub fn Counters.restore_bill(self, bill: Bill) { Stripes.keep_bill(ledger_stripe, bill) }
 
 // Call `sort_restored_ids` after the last.
 pub fn Counters.restore_id(self, id: Str, receipt: Receipt) {

@@ -28,6 +28,7 @@ Unlocked is Stripes {
     pages_of_ids,
     mark_unsaved,
     take_unsaved,
+    take_unsaved_ids,
     keep_bill,
     drop_bill,
     bills,

@@ -1,4 +1,6 @@
 // The state that the cores share. It's divided into stripes, each with a lock of its own.
+part ledger
+
 import ./memory_budget { Pages, page_size }
 import ./peak { Peak }
 import ./protocol { Increment, Outcome }
@@ -10,6 +12,10 @@ import ./vacancies { Room, Vacancies }
 
 // No two shards of a counter are in the same stripe.
 pub const stripe_count = shards.max_shards
+
+// For a question that one stripe can answer for all. They have the same routes, and about as many
+// shards and ids.
+pub const any_stripe = 0
 
 // How many entries are copied at a time for a checkpoint. That's 75 KB of the longest.
 const part_size = 64
@@ -31,22 +37,25 @@ pub locked port Stripes = Stripe {
   forget_expired,
   free_spare_room,
   pages_to_grow,
-  try_admit,
-  release,
-  vacancies,
-  restore_vacancies,
   might_double,
   pages_of_ids,
-  mark_unsaved,
-  take_unsaved,
-  keep_bill,
-  drop_bill,
-  bills,
+  take_unsaved_ids,
   restore_id,
   sort_restored,
   id_count,
   names_before,
   ids_before,
+
+  // These are in ledger.stet.
+  try_admit,
+  release,
+  vacancies,
+  restore_vacancies,
+  keep_bill,
+  drop_bill,
+  bills,
+  mark_unsaved,
+  take_unsaved,
 }
 
 // How many shards a counter's increments have to choose from, and whether an operator fixed that.
@@ -57,17 +66,6 @@ type ExtraShards = Int where 0 <= it < shards.max_shards
 // A shard's traffic is stored with it, so its room is taken when the shard is accepted. A separate
 // table of the names in use would grow into the room that's left for request ids.
 type Slot { shard: Shard, traffic: Traffic = Traffic {} }
-
-// What the log says of a removal. No two removals have the same `id`.
-pub data Bill { id: Text, name: Text, total: u64, operator: Text }
-
-// What has changed since the last save: the ids that were counted, the names that were pinned,
-// unpinned or removed, and whether a bill has come or gone.
-pub data Unsaved {
-  ids: ReceiptQueue = ReceiptQueue.new(),
-  names: List<Text> = [],
-  has_bills: Bool = false,
-}
 
 pub type Stripe {
   shards: Map<Text, Slot> = Map(),
@@ -80,25 +78,20 @@ pub type Stripe {
 
   receipts: Receipts,
 
-  // These are for all the counters. Only the first stripe's are used.
-  counter_count: Size = 0,
-  vacancies: Vacancies = Vacancies.new(),
-  unlogged_bills: Map<Text, Bill> = Map(),
-
   is_saving: Bool,
-  unsaved: Unsaved = Unsaved {},
+  unsaved_ids: ReceiptQueue = ReceiptQueue.new(),
+
+  ledger: Ledger? = none,  // only in `ledger_stripe`
 }
   claim every method except [set_shard, try_add, end_interval] { @shards == old @shards }
-  claim every method except [
-    remember,
-    set_route,
-    mark_unsaved,
-    take_unsaved,
-    keep_bill,
-    drop_bill,
-  ] { identical(@unsaved, old @unsaved) }
+  claim every method except [remember, take_unsaved_ids] {
+    identical(@unsaved_ids, old @unsaved_ids)
+  }
+  claim every method except [set_route, mark_unsaved, take_unsaved, keep_bill, drop_bill] {
+    identical(contents(@ledger).unsaved, contents(old @ledger).unsaved)
+  }
   claim every method except [keep_bill, drop_bill] {
-    identical(@unlogged_bills, old @unlogged_bills)
+    identical(contents(@ledger).unlogged_bills, contents(old @ledger).unlogged_bills)
   }
   claim every method except [set_route] { @routes == old @routes }
   claim every method except [
@@ -110,7 +103,7 @@ pub type Stripe {
     sort_restored,
   ] { identical(@receipts, old @receipts) }
 
-// With `is_saving`, something has to keep calling `take_unsaved`.
+// With `is_saving`, something has to keep calling `take_unsaved` and `take_unsaved_ids`.
 pub fn new(is_saving: Bool = false) -> List<Stripe> {
   List.filled_by(stripe_count, _ => Stripe { receipts: Receipts.new(), is_saving })
 }
@@ -131,17 +124,18 @@ pub fn Stripe.set_shard(edit self, _stripe: Int, name: Str, shard: Shard?, more:
 }
 
 // Returns false if the counter has no shard here, or if that shard lacks room.
-pub fn Stripe.try_add(edit self, _stripe: Int, name: Str, amount: u64) -> Bool {
+pub fn Stripe.try_add(edit self, stripe: Int, name: Str, amount: u64) -> Bool {
   claim never allocates
 
   // A name's traffic gains one for an increment that's counted, and nothing for any other.
   claim every other: Text {
-    (result and other == name) or @traffic_of(0, other) == (old self).traffic_of(0, other)
+    (result and other == name) or @traffic_of(stripe, other) == (old self).traffic_of(stripe, other)
   }
 
   claim if result {
-    (old self).traffic_of(0, name) is some(was)
-      and @traffic_of(0, name) == Traffic { ..was, pending: min(was.pending + 1, Int.max_value()) }
+    (old self).traffic_of(stripe, name) is some(was)
+      and @traffic_of(stripe, name)
+        == Traffic { ..was, pending: min(was.pending + 1, Int.max_value()) }
   }
 
   edit slot = @shards.get(name) else return false
@@ -153,21 +147,22 @@ pub fn Stripe.try_add(edit self, _stripe: Int, name: Str, amount: u64) -> Bool {
 fn Stripe.route(self, _stripe: Int, name: Str) -> Route { @routes.get(name) else Route {} }
 
 fn Stripe.set_route(edit self, stripe: Int, name: Str, route: Route) {
-  claim @route(0, name) == route
+  claim @route(stripe, name) == route
   claim every other: Text {
-    other == name or @route(0, other) == (old self).route(0, other)
+    other == name or @route(stripe, other) == (old self).route(stripe, other)
   }
 
-  claim @unsaved.ids.items == old @unsaved.ids.items
-  claim if @is_saving and stripe == 0 and (route.is_pinned or (old self).route(0, name).is_pinned) {
-    @unsaved.names == old @unsaved.names + [name]
+  claim if @is_saving
+      and stripe == ledger_stripe
+      and (route.is_pinned or (old self).route(stripe, name).is_pinned) {
+    contents(@ledger).unsaved.names == contents(old @ledger).unsaved.names + [name]
   } else {
-    @unsaved.names == old @unsaved.names
+    identical(@ledger, old @ledger)
   }
 
-  if @is_saving and stripe == 0 {
+  if @is_saving and stripe == ledger_stripe {
     was_pinned = @routes.get(name) is some(was) and was.is_pinned
-    if was_pinned or route.is_pinned { @unsaved.names.push(name) }
+    if was_pinned or route.is_pinned { open(edit @ledger).unsaved.names.push(name) }
   }
 
   if route == Route {} { @routes.swap_remove(name) } else { @routes[name] = route }
@@ -218,52 +213,22 @@ fn Stripe.remember(edit self, _stripe: Int, increment: Increment, expires: Monot
     id == increment.id or @receipts.by_id(id) == (old @receipts).by_id(id)
   }
 
-  // A counted id waits to be saved just as it's remembered, and pushes no other change out.
-  claim @unsaved.names == old @unsaved.names
+  // A counted id waits to be saved just as it's remembered, and pushes no other out.
   claim @receipts.by_id(increment.id) is some(kept)
-    and @unsaved.ids.items
-      == old @unsaved.ids.items + if @is_saving { [(increment.id, kept)] } else { [] }
+    and @unsaved_ids.items
+      == old @unsaved_ids.items + if @is_saving { [(increment.id, kept)] } else { [] }
 
   @receipts.remember(increment, expires)
   if @is_saving {
-    @unsaved.ids.push(increment.id, increment.name, increment.amount, expires)
+    @unsaved_ids.push(increment.id, increment.name, increment.amount, expires)
   }
 }
 
-fn Stripe.mark_unsaved(edit self, _stripe: Int, name: Str) {
-  claim @unsaved.ids.items == old @unsaved.ids.items
-  claim @unsaved.names == if @is_saving { old @unsaved.names + [name] } else { old @unsaved.names }
+fn Stripe.take_unsaved_ids(edit self, _stripe: Int) -> ReceiptQueue {
+  claim identical(result, old @unsaved_ids)
 
-  if @is_saving { @unsaved.names.push(name) }
+  replace(edit @unsaved_ids, ReceiptQueue.new())
 }
-
-fn Stripe.take_unsaved(edit self, _stripe: Int) -> Unsaved {
-  claim identical(result, old @unsaved)
-
-  replace(edit @unsaved, Unsaved {})
-}
-
-fn Stripe.keep_bill(edit self, _stripe: Int, bill: Bill) {
-  claim identical(@unsaved, Unsaved { ..old @unsaved, has_bills: @is_saving })
-  claim every id: Text {
-    @unlogged_bills.get(id) == if id == bill.id { bill } else { (old @unlogged_bills).get(id) }
-  }
-
-  @unlogged_bills[bill.id] = bill
-  @unsaved.has_bills = @is_saving
-}
-
-fn Stripe.drop_bill(edit self, _stripe: Int, id: Str) {
-  claim identical(@unsaved, Unsaved { ..old @unsaved, has_bills: @is_saving })
-  claim every other: Text {
-    other == id or @unlogged_bills.get(other) == (old @unlogged_bills).get(other)
-  }
-
-  @unlogged_bills.swap_remove(id)
-  @unsaved.has_bills = @is_saving
-}
-
-fn Stripe.bills(self, _stripe: Int) -> List<Bill> { @unlogged_bills.values() }
 
 fn Stripe.restore_id(edit self, _stripe: Int, id: Str, receipt: Receipt) {
   claim @receipts.by_id(id) == ((old @receipts).by_id(id) else receipt)
@@ -325,43 +290,18 @@ fn pages_to_insert(table_size: Size, name: Str) -> Pages {
 }
 
 // About the most memory that a route and some more shards can take, in all the stripes together.
-// This one stands for the others, since they have the same routes and about as many shards.
 fn Stripe.pages_to_grow(self, _stripe: Int, name: Str, more_shards: ExtraShards) -> Pages {
   more_routes = if @routes.has(name) { 0 } else { stripe_count }
   more_routes * pages_to_insert(@routes.size, name)
     + more_shards * pages_to_insert(@shards.size, name)
 }
 
-// Counts a new counter, unless there are too many.
-fn Stripe.try_admit(edit self, _stripe: Int, max_counters: Size, name: Str) -> Bool {
-  claim result == (old @counter_count < max_counters)
-  claim @counter_count == old @counter_count + if result { 1 } else { 0 }
-
-  if @counter_count >= max_counters { return false }
-  @counter_count += 1
-  @vacancies.fill(name)
-  true
-}
-
-// Frees the place of a counter that's removed.
-fn Stripe.release(edit self, _stripe: Int, name: Str) {
-  claim @counter_count == old @counter_count - 1
-
-  if @counter_count == 0 { panic("every counter was counted when it was made") }
-  @counter_count -= 1
-  @vacancies.add(name)
-}
-
-fn Stripe.vacancies(self, _stripe: Int) -> Vacancies { @vacancies }
-
-fn Stripe.restore_vacancies(edit self, _stripe: Int, room: Room) { @vacancies.restore(room) }
-
 // A table doubles as it passes a power of two, unless it has held more shards than it does.
 fn Stripe.might_double(self, _stripe: Int) -> Bool {
   @shards.size.is_power_of_two() and @shards.size >= @shards_peak.size
 }
 
-// About how much memory the ids take, in all the stripes together. This one stands for the others.
+// About how much memory the ids take, in all the stripes together.
 fn Stripe.pages_of_ids(self, _stripe: Int) -> Size {
   @receipts.memory() / (page_size / stripe_count)
 }
