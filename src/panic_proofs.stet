@@ -5,10 +5,18 @@
 // That leaves the check in `Counters.assemble`, which storage_proofs.stet covers. The server runs
 // nothing in this file.
 //
-// `stet prove` may say that `Counters.assemble` needn't be listed. Without it the claims are false.
+// `stet prove` may say that these `except` lists aren't needed, but the proofs fail without them.
 part of counters
 
-// All of `add` is too much for one proof. The next four cover what this one leaves out.
+// All of `add` is too much for one claim. An `except` list only lets off the panics that are
+// written in those functions, so four claims can share the work:
+//
+//     Panics in                            Are ruled out by
+//     `find_shards`                        the first claim here
+//     `Counters.scatter`                   the second
+//     `Stripe.remember`, for one shard     `add_to_shard_remembers_once`
+//     `Stripe.remember`, for a counter     `add_to_counter_remembers_once`
+//     everything else                      both claims here
 pub fn add_never_panics(
   counters: Counters,
   take state: List<Stripe>,
@@ -16,20 +24,14 @@ pub fn add_never_panics(
   core: Size,
 ) {
   proved require state.size == stripe_count
-  claim never panics except [
-    Counters.assemble,
-    Counters.add_to_counter,
-    Counters.try_admit,
-    Counters.has_memory_for,
-    Counters.scatter,
-    find_shards,
-    Stripe.remember,
-  ]
+  claim never panics except [Counters.assemble, Stripe.remember, Counters.scatter]
+  claim never panics except [Counters.assemble, Stripe.remember, find_shards]
 
   with Stripes = state { _ = counters.add(increment, core) }
 }
 
-pub fn add_to_shard_never_panics(
+// `Stripe.remember` panics if it already has the id.
+pub fn add_to_shard_remembers_once(
   counters: Counters,
   take state: List<Stripe>,
   increment: Increment,
@@ -41,52 +43,13 @@ pub fn add_to_shard_never_panics(
   with Stripes = state { _ = counters.add_to_shard(increment, core) }
 }
 
-// This takes three proofs. Apart from `Counters.assemble`, no function is left out of them all.
-pub fn add_to_counter_never_panics(
+pub fn add_to_counter_remembers_once(
   counters: Counters,
   take state: List<Stripe>,
   increment: Increment,
 ) {
   proved require state.size == stripe_count
-  claim never panics except [
-    Counters.assemble,
-    find_shards,
-    Counters.try_admit,
-    Counters.has_memory_for,
-    Counters.scatter,
-  ]
-
-  with Stripes = state { _ = counters.add_to_counter(increment) }
-}
-
-pub fn gathering_to_add_never_panics(
-  counters: Counters,
-  take state: List<Stripe>,
-  increment: Increment,
-) {
-  proved require state.size == stripe_count
-  claim never panics except [
-    Counters.assemble,
-    Counters.add_to_counter,
-    Stripe.remember,
-    Counters.scatter,
-  ]
-
-  with Stripes = state { _ = counters.add_to_counter(increment) }
-}
-
-pub fn scattering_to_add_never_panics(
-  counters: Counters,
-  take state: List<Stripe>,
-  increment: Increment,
-) {
-  proved require state.size == stripe_count
-  claim never panics except [
-    Counters.assemble,
-    Counters.add_to_counter,
-    Stripe.remember,
-    find_shards,
-  ]
+  claim never panics except [Counters.assemble, find_shards, Counters.scatter]
 
   with Stripes = state { _ = counters.add_to_counter(increment) }
 }

@@ -38,12 +38,12 @@ fn hash(key: [u8; 16], id: [u8]) -> u64 {
   siphash.siphash13(key, 0, id)
 }
 
-pub spec fn ReceiptTable.receipt_of(self, id: Str) -> Receipt? {
+pub spec fn ReceiptTable.by_id(self, id: Str) -> Receipt? {
   @queue.items.first_where(item => item.0 == id)?.1
 }
 
 pub fn ReceiptTable.new() -> ReceiptTable {
-  claim every id: Text { result.receipt_of(id) is none }
+  claim every id: Text { result.by_id(id) is none }
 
   var hash_key = [u8(0); 16]
   for at, byte in Random.bytes(16) { hash_key[at] = byte }
@@ -61,7 +61,7 @@ pub fn ReceiptTable.item_at(self, at: Size) -> (Text, Receipt) { @queue.item_at(
 
 pub fn ReceiptTable.get(self, id: Str) -> Receipt? {
   claim never panics
-  claim result == @receipt_of(id)
+  claim result == @by_id(id)
 
   if @size() == 0 { return none }
   last = (try @latest.get(hash(@hash_key, id))) -% @first_number
@@ -75,12 +75,10 @@ pub fn ReceiptTable.get(self, id: Str) -> Receipt? {
 }
 
 pub fn ReceiptTable.add(edit self, id: Str, name: Str, amount: u64, expires: MonotonicTime) {
-  proved require @receipt_of(id) is none
+  proved require @by_id(id) is none
   claim never panics
-  claim @receipt_of(id) == Receipt { name, amount, expires }
-  claim every other: Text {
-    other == id or @receipt_of(other) == (old self).receipt_of(other)
-  }
+  claim @by_id(id) == Receipt { name, amount, expires }
+  claim every other: Text { other == id or @by_id(other) == (old self).by_id(other) }
 
   @latest[hash(@hash_key, id)] = @first_number +% u64(@queue.size())
   @queue.push(id, name, amount, expires)
@@ -88,10 +86,8 @@ pub fn ReceiptTable.add(edit self, id: Str, name: Str, amount: u64, expires: Mon
 }
 
 pub fn ReceiptTable.add_if_new(edit self, id: Str, receipt: Receipt) {
-  claim @receipt_of(id) == ((old self).receipt_of(id) else receipt)
-  claim every other: Text {
-    other == id or @receipt_of(other) == (old self).receipt_of(other)
-  }
+  claim @by_id(id) == ((old self).by_id(id) else receipt)
+  claim every other: Text { other == id or @by_id(other) == (old self).by_id(other) }
 
   if @get(id) is none { @add(id, receipt.name, receipt.amount, receipt.expires) }
 }
@@ -101,7 +97,7 @@ fn ReceiptTable.forget_first(edit self) {
   claim never panics
   claim @queue.items == (old @queue.items)[1..]
   claim every id: Text {
-    @receipt_of(id) == if id == (old @queue.items)[0].0 { none } else { (old self).receipt_of(id) }
+    @by_id(id) == if id == (old @queue.items)[0].0 { none } else { (old self).by_id(id) }
   }
 
   first_hash = hash(@hash_key, @queue.id_at(0))
@@ -113,26 +109,24 @@ fn ReceiptTable.forget_first(edit self) {
 pub fn ReceiptTable.forget_expired(edit self, now: MonotonicTime) {
   claim never panics
   claim every id: Text {
-    @receipt_of(id) == (old self).receipt_of(id)
-      or (@receipt_of(id) is none and (old self).receipt_of(id) is some(was) and was.expires <= now)
+    @by_id(id) == (old self).by_id(id)
+      or (@by_id(id) is none and (old self).by_id(id) is some(was) and was.expires <= now)
   }
 
   while @size() > 0 and @queue.expiry_at(0) <= now { @forget_first() }
 }
 
 pub fn ReceiptTable.sort_by_expiry(edit self) {
-  claim every id: Text { @receipt_of(id) == (old self).receipt_of(id) }
+  claim every id: Text { @by_id(id) == (old self).by_id(id) }
 
   var items = List.filled_by(@size(), at => @queue.item_at(at))
   items.sort_by_int(item => (item.1.expires - MonotonicTime.distant_future()).micros())
   var sorted = ReceiptTable { hash_key: @hash_key }
   prove every item in @queue.items { items.has(item) }
   for at, item in items {
-    invariant every id: Text {
-      sorted.receipt_of(id) is none or sorted.receipt_of(id) == @receipt_of(id)
-    }
+    invariant every id: Text { sorted.by_id(id) is none or sorted.by_id(id) == @by_id(id) }
 
-    invariant every done in 0..at { sorted.receipt_of(items[done].0) is not none }
+    invariant every done in 0..at { sorted.by_id(items[done].0) is not none }
 
     sorted.add_if_new(item.0, item.1)
   }
@@ -142,7 +136,7 @@ pub fn ReceiptTable.sort_by_expiry(edit self) {
 
 pub fn ReceiptTable.free_spare_room(edit self) {
   claim never panics
-  claim every id: Text { @receipt_of(id) == (old self).receipt_of(id) }
+  claim every id: Text { @by_id(id) == (old self).by_id(id) }
 
   if not @peak.try_reset(@queue.size(), quarters_left: 3) { return }
   @queue.shrink_to_fit()

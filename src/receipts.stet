@@ -10,9 +10,7 @@ pub type Receipts {
   // would keep the ids behind them from expiring.
   restored: ReceiptTable,
 }
-  claim every id: Text {
-    @counted.receipt_of(id) is none or @restored.receipt_of(id) is none
-  }
+  claim every id: Text { @counted.by_id(id) is none or @restored.by_id(id) is none }
 
 pub fn Receipts.new() -> Receipts {
   claim every id: Text { result.by_id(id) is none }
@@ -21,7 +19,7 @@ pub fn Receipts.new() -> Receipts {
 }
 
 pub spec fn Receipts.by_id(self, id: Str) -> Receipt? {
-  @counted.receipt_of(id) else @restored.receipt_of(id)
+  @counted.by_id(id) else @restored.by_id(id)
 }
 
 fn Receipts.get(self, id: Str) -> Receipt? { @counted.get(id) else @restored.get(id) }

@@ -218,6 +218,7 @@ fn Stripe.remember(edit self, _stripe: Int, increment: Increment, expires: Monot
     and @unsaved_ids.items
       == old @unsaved_ids.items + if @is_saving { [(increment.id, kept)] } else { [] }
 
+  // allow(slow-guard): checking that the id is new only loops if two ids have the same hash.
   @receipts.remember(increment, expires)
   if @is_saving {
     @unsaved_ids.push(increment.id, increment.name, increment.amount, expires)
