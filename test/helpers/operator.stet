@@ -19,7 +19,7 @@ pub fn sign_in(port: net.Port, commands: [Text] = []) -> Operator {
 pub fn Operator.send(self, command: Str) { @connection.add("{command}\n") }
 
 pub fn Operator.next_line(edit self) -> Text {
-  if not @connection.next_line(edit @reader) {
+  if not tasks.limit_waits(1m, () => @connection.next_line(edit @reader)) {
     fail error.unavailable("the control connection was closed")
   }
 
